@@ -1,0 +1,124 @@
+// The ice and its water. No other file can move a liter, so the claims here cover the whole game.
+import ./cell { Cell }
+import ./grid { Spot, spot_count }
+import ./shaft { Shaft }
+
+pub type Glacier {
+  pub readonly cells: List<Cell>,
+  pub readonly shafts: List<Shaft> = [],
+  pub readonly melted: Int = 0,
+}
+  claim @cells.size == spot_count
+  // Melt equals water stored plus water drained.
+  claim @melted == @cells.sum(cell => cell.water) + @shafts.sum(shaft => shaft.swallowed)
+
+pub fn Glacier.new(heights: [Int]) -> Glacier {
+  require heights.size == spot_count
+
+  var cells = List<Cell>()
+  for height in heights { cells.push(Cell(height)) }
+
+  Glacier { cells }
+}
+
+pub fn Glacier.stored(self) -> Int { @cells.sum(cell => cell.water) }
+
+pub fn Glacier.drained(self) -> Int {
+  claim @melted == @stored() + result
+
+  @shafts.sum(shaft => shaft.swallowed)
+}
+
+pub fn Glacier.open_shaft(edit self, name: Str, spot: Spot, capacity: Size) {
+  @shafts.push(Shaft(name, spot, capacity))
+}
+
+pub fn Glacier.melt(edit self, spot: Spot, liters: Size) {
+  claim @melted == old @melted + liters
+  claim identical(@shafts, old @shafts)
+
+  @cells[spot].receive(liters)
+  @melted += liters
+}
+
+pub fn Glacier.scrape_to(edit self, spot: Spot, level: Int) { @cells[spot].scrape_to(level) }
+
+// Any water there is lifted onto the snow, and runs off it.
+pub fn Glacier.pack_to(edit self, spot: Spot, level: Int) { @cells[spot].pack_to(level) }
+
+// The neighbor to which the water's surface falls most steeply, if it falls at all.
+pub fn Glacier.downhill(self, from: Spot) -> Spot? {
+  claim if result is some(to) { @cells[to].surface() < @cells[from].surface() }
+
+  surface = @cells[from].surface()
+  (column, row) = (grid.column_of(from), grid.row_of(from))
+  var best: Spot? = none
+  var steepest = 0
+  for direction in grid.directions {
+    to = grid.spot_at(column + direction.across, row + direction.down) else continue
+    drop = surface - @cells[to].surface()
+    if drop > 0 and drop * direction.steepness > steepest {
+      best = to
+      steepest = drop * direction.steepness
+    }
+  }
+
+  best
+}
+
+// This is the only way that water gets from one square to another.
+fn Glacier.pour(edit self, from: Spot, to: Spot, liters: Int) {
+  proved require 0 < liters <= @cells[from].water
+
+  // Water moves toward a lower surface, and never so much of it that the two would change places.
+  proved require @cells[to].surface() + liters <= @cells[from].surface() - liters
+
+  @cells[from].release(liters)
+  @cells[to].receive(liters)
+}
+
+// Lets the water run for a minute.
+pub fn Glacier.flow(edit self) {
+  claim @melted == old @melted and identical(@shafts, old @shafts)
+
+  // Running water never builds up a bed, and its work is never put down to the crew.
+  claim every spot in 0..spot_count { is_only_worn(old @cells[spot], @cells[spot]) }
+
+  // Only water that was there at the start may leave a square. Otherwise it would cross the whole
+  // map at once in the direction of this loop.
+  at_start = @cells.map(cell => cell.water)
+  for from in 0..spot_count {
+    if at_start[from] == 0 { continue }
+    to = @downhill(from) else continue
+    drop = @cells[from].surface() - @cells[to].surface()
+    liters = min(min(at_start[from], @cells[from].water), drop / 2)
+    if liters > 0 { @pour(from, to, liters) }
+  }
+}
+
+spec fn is_only_worn(before: Cell, after: Cell) -> Bool {
+  after.bed <= before.bed
+    and after.ice == before.ice
+    and after.scraped == before.scraped
+    and after.packed == before.packed
+}
+
+// Lets each shaft swallow for a minute.
+pub fn Glacier.drain(edit self) {
+  claim @melted == old @melted
+  claim is_within_capacity(old @shafts, @shafts)
+
+  for index in 0..@shafts.size {
+    spot = @shafts[index].spot
+    liters = @shafts[index].swallow(@cells[spot].water)
+    @cells[spot].release(liters)
+  }
+}
+
+// Whether each shaft has kept its capacity, and has swallowed no more than that in between.
+pub spec fn is_within_capacity(before: [Shaft], after: [Shaft]) -> Bool {
+  after.size == before.size and every index in 0..before.size {
+    after[index].capacity == before[index].capacity
+      and 0 <= after[index].swallowed - before[index].swallowed <= before[index].capacity
+  }
+}
