@@ -1,0 +1,56 @@
+// The tents and instruments, and what water does to them.
+import ./glacier { Glacier }
+import ./grid { Spot }
+
+pub table Kind | label: Str {
+  mess         | "Mess tent"
+  bunks        | "Bunk tent"
+  lab          | "Lab tent"
+  mast         | "Weather mast"
+  radar        | "Ice radar"
+}
+
+// Water does no harm until it's this many millimeters deep, and no more harm beyond `worst_depth`.
+const harmful_depth = 8
+const worst_depth = 30
+
+// Damage is counted in millimeters of water times minutes, so a flood takes 20 hours to ruin
+// things.
+const ruin = worst_depth * 20 * 60
+
+pub type Station {
+  pub readonly kind: Kind,
+  pub readonly spot: Spot,
+  pub readonly is_wet: Bool = false,
+  damage: Int = 0,
+}
+  claim 0 <= @damage <= ruin
+
+pub fn Station.new(kind: Kind, spot: Spot) -> Station { Station { kind, spot } }
+
+pub fn Station.is_lost(self) -> Bool { @damage == ruin }
+
+// A percentage.
+pub fn Station.condition(self) -> Int {
+  claim 0 <= result <= 100 and (result == 0) == @is_lost()
+
+  100 - @damage * 100 / ruin
+}
+
+// A station stands on three meters by three, until it's washed away.
+pub fn Station.stands_on(self, spot: Spot) -> Bool {
+  not @is_lost()
+    and (grid.column_of(spot) - grid.column_of(@spot)).abs() <= 1
+    and (grid.row_of(spot) - grid.row_of(@spot)).abs() <= 1
+}
+
+// Takes a minute's damage from the deepest water under it.
+pub fn Station.soak(edit self, glacier: Glacier) {
+  claim @condition() <= old @condition()
+
+  var depth = 0
+  for spot in grid.patch(@spot) { depth = max(depth, glacier.cells[spot].water) }
+
+  if depth >= harmful_depth { @damage = min(@damage + min(depth, worst_depth), ruin) }
+  @is_wet = depth >= harmful_depth and @damage < ruin
+}
