@@ -39,10 +39,11 @@ pub fn Station.condition(self) -> Int {
 
 // A station stands on three meters by three, until it's washed away.
 pub fn Station.stands_on(self, spot: Spot) -> Bool {
-  not @is_lost()
-    and (grid.column_of(spot) - grid.column_of(@spot)).abs() <= 1
-    and (grid.row_of(spot) - grid.row_of(@spot)).abs() <= 1
+  not @is_lost() and grid.steps_between(@spot, spot) <= 1
 }
+
+// Its groundsheet keeps the sun off a meter more, so a bank round it doesn't trap fresh melt.
+pub fn Station.shades(self, spot: Spot) -> Bool { grid.steps_between(@spot, spot) <= 2 }
 
 // Takes a minute's damage from the deepest water under it.
 pub fn Station.soak(edit self, glacier: Glacier) {

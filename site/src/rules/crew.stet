@@ -28,15 +28,18 @@ pub fn Crew.work(edit self, edit glacier: Glacier, tool: Tool, spot: Spot, behin
   claim result or identical(glacier, old glacier)
 
   if @effort == 0 { return false }
-  (ice, bed) = (glacier.cells[spot].ice, glacier.cells[spot].bed)
   match tool {
     :scrape => {
       level = groove_level(glacier, spot, behind)
-      if level >= bed { return false }
+      if level >= glacier.cells[spot].bed { return false }
       glacier.scrape_to(spot, level)
     }
-    // Snow fills any channel, and stands above the ice beside it. Each further pass adds a layer.
-    :snow => glacier.pack_to(spot, max(ice, bed) + bank_height)
+    :snow => {
+      // Snow fills a channel of any depth, but a bank is never high enough to hold back a lake.
+      level = glacier.cells[spot].ice + bank_height
+      if level <= glacier.cells[spot].bed { return false }
+      glacier.pack_to(spot, level)
+    }
   }
 
   @effort -= 1

@@ -29,14 +29,14 @@ test "scraping in deep water is free, and does nothing" {
   expect crew.effort == 80
 }
 
-test "snow plugs a channel of any depth, and a second pass raises it" {
+test "snow plugs a channel of any depth, and a second pass adds nothing" {
   var glacier = flat()
   glacier.scrape_to(at(3, 3), 100)
   var crew = Crew()
   crew.draw(edit glacier, :snow, at(3, 3), at(3, 3))
   expect (glacier.cells[at(3, 3)].bed, glacier.cells[at(3, 3)].snow) == (1180, 1080)
   crew.draw(edit glacier, :snow, at(3, 3), at(3, 3))
-  expect glacier.cells[at(3, 3)].bed == 1360
+  expect glacier.cells[at(3, 3)].bed == 1180 and crew.effort == 79
 }
 
 test "a slanting bank doesn't leak at its corners" {

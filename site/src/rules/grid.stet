@@ -66,9 +66,14 @@ pub fn patch(spot: Spot) -> List<Spot> {
 
 // The squares of a straight walk, leaving out the one that it starts on.
 pub fn walk(from: Spot, to: Spot) -> List<Spot> {
-  steps = max((column_of(to) - column_of(from)).abs(), (row_of(to) - row_of(from)).abs())
+  steps = steps_between(from, to)
   List.filled_by(
     steps,
     step => nearest(center(from).toward(center(to), F64(step + 1) / F64(steps))),
   )
+}
+
+// How many steps apart two squares are, if a step may be diagonal.
+pub fn steps_between(a: Spot, b: Spot) -> Int {
+  max((column_of(a) - column_of(b)).abs(), (row_of(a) - row_of(b)).abs())
 }

@@ -12,7 +12,7 @@ pub data Pond { name: Text, spot: Spot }
 pub data Landscape { glacier: Glacier, ponds: List<Pond>, stations: List<Station> }
 
 const pond_names: List<Text> = ["Sapphire", "Teacup", "Inkwell", "Mirror", "Kettle", "Cobalt"]
-const shaft_sizes: List<(Text, Size)> = [("Straw", 10), ("Gullet", 17), ("Abyss", 28)]
+const shaft_sizes: List<(Text, Size)> = [("Straw", 8), ("Gullet", 15), ("Abyss", 30)]
 
 const middle = Point { x: F64(grid.columns) / 2.0, y: F64(grid.rows) / 2.0 }
 
@@ -57,9 +57,9 @@ fn scatter(edit rng: random.Rng, turns: F64, reach: F64) -> Spot {
 // The tents stand close together, and the instruments stand farther out, where no shaft is.
 fn pitch_camp(edit rng: random.Rng, turn: F64) -> List<Station> {
   [
-    Station(:mess, scatter(edit rng, turn + 0.25, 0.19)),
-    Station(:bunks, scatter(edit rng, turn + 0.58, 0.19)),
-    Station(:lab, scatter(edit rng, turn + 0.92, 0.23)),
+    Station(:mess, scatter(edit rng, turn + 0.22, 0.22)),
+    Station(:bunks, scatter(edit rng, turn + 0.55, 0.29)),
+    Station(:lab, scatter(edit rng, turn + 0.92, 0.27)),
     Station(:mast, scatter(edit rng, turn + 0.32, 0.45)),
     Station(:radar, scatter(edit rng, turn + 0.66, 0.45)),
   ]

@@ -1,0 +1,105 @@
+// One game: a glacier and its camp, from the first thaw to the last frost.
+import ./camp { Station }
+import ./course { Course }
+import ./crew { Crew, Tool }
+import ./glacier { Glacier, is_within_capacity }
+import ./grid { Spot }
+import ./landscape { Landscape, Pond }
+import ./weather
+
+// A meter of the crew's work, which is kept for the maps.
+pub data Mark { tool: Tool, from: Spot, to: Spot }
+
+pub type Outcome = done | needless | occupied | exhausted | too_late
+
+pub type Summer {
+  pub readonly glacier: Glacier,
+  pub readonly ponds: List<Pond>,
+  pub readonly stations: List<Station>,
+  pub readonly crew: Crew = Crew(),
+  pub readonly marks: List<Mark> = [],
+  pub readonly minute: Int = 0,
+}
+
+pub fn Summer.new(take landscape: Landscape) -> Summer {
+  Landscape { glacier, ponds, stations } = take landscape
+  Summer { glacier, ponds, stations }
+}
+
+pub fn Summer.is_over(self) -> Bool { @minute >= weather.summer_minutes }
+
+// The average condition of the tents and instruments, as a percentage.
+pub fn Summer.score(self) -> Int {
+  @stations.sum(station => station.condition()) / @stations.size
+}
+
+pub fn Summer.course_from(self, spot: Spot) -> Course {
+  course.trace_from(spot, @glacier, @stations) else panic("every landscape has a shaft")
+}
+
+// Lets a minute pass.
+pub fn Summer.advance(edit self) {
+  claim is_within_capacity(old @glacier.shafts, @glacier.shafts)
+  claim if weather.is_frozen(old @minute) {
+    identical(@glacier, old @glacier) and identical(@stations, old @stations)
+  }
+
+  claim if old @is_over() { identical(self, old self) } else { @minute == old @minute + 1 }
+
+  if @is_over() { return }
+  if not weather.is_frozen(@minute) {
+    spread_melt(edit @glacier, @ponds, @stations, weather.melt_at(@minute))
+    @glacier.flow()
+    @glacier.drain()
+    for edit station in @stations { station.soak(@glacier) }
+  }
+
+  @minute += 1
+  if @minute % weather.minutes_per_day == 0 { @crew.rest() }
+}
+
+// This shares no factor with the number of squares, so stepping by it visits them all.
+const scatter_stride = 1787
+
+// Blue water takes in more sun than white ice does. So seven liters in eight melt in the ponds,
+// which take turns, and the eighth melts out on the ice.
+fn spread_melt(edit glacier: Glacier, ponds: [Pond], stations: [Station], liters: Int) {
+  claim identical(glacier.shafts, old glacier.shafts)
+
+  for _ in 0..liters {
+    turn = glacier.melted / 8
+    on_ice = turn * scatter_stride % grid.spot_count
+    is_on_ice = glacier.melted % 8 == 0 and not stations.any(station => station.shades(on_ice))
+    glacier.melt(if is_on_ice { on_ice } else { ponds[turn % ponds.size].spot }, 1)
+  }
+}
+
+// Has the crew work on the next meter of a line, which has come from the square `behind`.
+pub fn Summer.work(edit self, tool: Tool, spot: Spot, behind: Spot?) -> Outcome {
+  claim result == :done or identical(self, old self)
+
+  if @is_over() { return :too_late }
+  if @is_occupied(spot) { return :occupied }
+  if @crew.effort == 0 { return :exhausted }
+  if not @crew.work(edit @glacier, tool, spot, behind) { return :needless }
+  @marks.push(Mark { tool, from: behind else spot, to: spot })
+  :done
+}
+
+pub fn Summer.is_occupied(self, spot: Spot) -> Bool {
+  @stations.any(station => station.stands_on(spot))
+    or @glacier.shafts.any(shaft => shaft.spot == spot)
+}
+
+// Carries a line on from one square to another, stepping over whatever stands in the way.
+pub fn Summer.work_along(edit self, tool: Tool, from: Spot, to: Spot) -> List<Outcome> {
+  var outcomes = List<Outcome>()
+  var last = from
+  for spot in crew.line(tool, from, to) {
+    behind = if @is_occupied(last) { none } else { some(last) }
+    outcomes.push(@work(tool, spot, behind))
+    last = spot
+  }
+
+  outcomes
+}

@@ -1,0 +1,76 @@
+import ./fixtures { at, valley }
+
+fn small_summer() -> Summer {
+  var glacier = valley()
+  glacier.open_shaft("Well", at(12, 10), 5)
+  ponds: List<Pond> = [Pond { name: "Puddle", spot: at(5, 10) }]
+  Summer(Landscape { glacier, ponds, stations: [Station(:lab, at(8, 20))] })
+}
+
+test "a line steps over tents and shafts, and they cost nothing" {
+  var summer = small_summer()
+  expect summer.work_along(:snow, at(5, 20), at(10, 20))
+    == [:done, :occupied, :occupied, :occupied, :done]
+  expect summer.work(:snow, at(12, 10), none) == :occupied
+  expect summer.crew.effort == 78
+  expect summer.marks.map(mark => (mark.from, mark.to))
+    == [(at(5, 20), at(6, 20)), (at(10, 20), at(10, 20))]
+}
+
+test "the crew gets its strength back at the thaw" {
+  var summer = small_summer()
+  expect summer.work_along(:snow, at(0, 40), at(81, 40)).last() == :exhausted
+  for _ in 1..weather.minutes_per_day { summer.advance() }
+  expect summer.crew.effort == 0
+  summer.advance()
+  expect summer.crew.effort == 40
+}
+
+// Plays a summer. Every six hours, each pond that isn't heading for the shaft that `plan` gives it
+// gets a straight groove to there. With `banks`, the three tents are ringed with snow on day 3
+// or 4.
+fn play(number: Int, plan: [Int], banks: Bool = false) -> Summer {
+  var summer = Summer(landscape.generate(number))
+  while not summer.is_over() {
+    for pond, shaft in plan {
+      from = summer.ponds[pond].spot
+      if summer.minute % 360 == 0 and summer.course_from(from).mouth != :shaft(shaft) {
+        _ = summer.work_along(:scrape, from, summer.glacier.shafts[shaft].spot)
+      }
+    }
+
+    if banks and summer.minute is 2880 | 4320 {
+      for tent in 0..3 { summer.ring_with_snow(summer.stations[tent].spot) }
+    }
+
+    summer.advance()
+  }
+
+  summer
+}
+
+fn Summer.ring_with_snow(edit self, middle: Spot) {
+  for spot in 0..grid.spot_count {
+    if grid.steps_between(spot, middle) == 2 { _ = @work(:snow, spot, none) }
+  }
+}
+
+test "the first glacier can be won, but it takes grooves, snow and an eye on the shafts" {
+  set_time_limit(120s)
+  (to_nearest_shafts, sparing_the_straw) = ([0, 0, 1, 1, 2, 2], [0, 0, 1, 2, 2, 2])
+  expect play(1, []).score() <= 20
+  expect play(1, [], banks: true).score() <= 60
+  expect play(1, to_nearest_shafts, banks: true).score() < 100
+  expect play(1, sparing_the_straw).score() < 100
+  expect play(1, sparing_the_straw, banks: true).score() == 100
+}
+
+test "a summer melts just what was forecast, and then takes no more work" {
+  set_time_limit(120s)
+  var summer = small_summer()
+  for _ in 0..11_000 { summer.advance() }
+  expect summer.minute == 7 * 24 * 60
+  expect summer.glacier.melted
+    == List.filled_by(7 * 24 * 60, minute => weather.melt_at(minute)).sum()
+  expect summer.work(:snow, at(3, 3), none) == :too_late
+}
