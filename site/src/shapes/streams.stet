@@ -1,0 +1,40 @@
+// Turns the grid's channels into curves.
+import ../rules/glacier { Glacier }
+import ../rules/grid { Point, Spot }
+
+// A meter of channel. It leaves the square `spot`, and bends through the next one.
+pub data Reach { spot: Spot, start: Point, bend: Point, end: Point }
+
+pub fn Reach.point_at(self, part: F64) -> Point {
+  @start.toward(@bend, part).toward(@bend.toward(@end, part), part)
+}
+
+// The reaches that have carried at least `least` liters. Each follows the water's surface down, so
+// it ends where the next one starts.
+pub fn reaches(glacier: Glacier, least: Int) -> List<Reach> {
+  var found = List<Reach>()
+  for spot, cell in glacier.cells {
+    if cell.carried < least or is_shaft(glacier, spot) { continue }
+    next = glacier.downhill(spot) else continue
+    after = if is_shaft(glacier, next) { next } else { glacier.downhill(next) else next }
+    bend = meander(next)
+    found.push(Reach {
+      spot,
+      start: meander(spot).toward(bend, 0.5),
+      bend,
+      end: bend.toward(meander(after), 0.5),
+    })
+  }
+
+  found
+}
+
+fn is_shaft(glacier: Glacier, spot: Spot) -> Bool {
+  glacier.shafts.any(shaft => shaft.spot == spot)
+}
+
+// Where a channel crosses a square. It's a little off center, so that no river is ruled straight.
+pub fn meander(spot: Spot) -> Point {
+  Point { x, y } = grid.center(spot)
+  Point { x: x + 0.22 * (y * 1.3 + x * 0.4).sin(), y: y + 0.22 * (x * 1.2 - y * 0.3).sin() }
+}
