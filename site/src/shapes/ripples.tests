@@ -10,5 +10,6 @@ test "a stream shows as flow, and the pool at its foot as depth" {
   }
 
   expect ripples.flow[at(62, 10)].is_near(10.0, 0.01) and ripples.flow[at(59, 10)] == 0.0
-  expect ripples.depth[at(62, 10)] < 0.0 and ripples.depth[at(83, 10)] > 300.0
+  depths = ripples.depths(glacier)
+  expect depths[at(62, 10)] < 0.0 and depths[at(83, 10)] > 300.0
 }

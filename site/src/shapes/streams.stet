@@ -1,6 +1,7 @@
 // Turns the grid's channels into curves.
 import ../rules/glacier { Glacier }
 import ../rules/grid { Point, Spot }
+import ./ripples { Ripples, below }
 
 // A meter of channel. It leaves the square `spot`, and bends through the next one.
 pub data Reach { spot: Spot, start: Point, bend: Point, end: Point }
@@ -11,12 +12,13 @@ pub fn Reach.point_at(self, part: F64) -> Point {
 
 // The reaches that have carried at least `least` liters. Each follows the water's surface down, so
 // it ends where the next one starts.
-pub fn reaches(glacier: Glacier, least: Int) -> List<Reach> {
+pub fn reaches(glacier: Glacier, water: Ripples, least: Int) -> List<Reach> {
+  surface = water.surface(glacier)
   var found = List<Reach>()
   for spot, cell in glacier.cells {
     if cell.carried < least or is_shaft(glacier, spot) { continue }
-    next = glacier.downhill(spot) else continue
-    after = if is_shaft(glacier, next) { next } else { glacier.downhill(next) else next }
+    next = below(spot, surface)
+    after = if is_shaft(glacier, next) { next } else { below(next, surface) }
     bend = meander(next)
     found.push(Reach {
       spot,

@@ -1,0 +1,39 @@
+// The summer that's being played, and its clock.
+import ./rules/landscape
+import ./rules/summer { Summer }
+import ./shapes/ripples { Ripples }
+
+const minutes_per_second = 36.0
+
+pub var number = 1
+pub var season = Summer(landscape.generate(@number))
+pub var water = Ripples(@season.glacier)
+pub var is_running = false
+pub var is_fast = false
+
+pub fn toggle_running() { @is_running = not @is_running }
+pub fn toggle_speed() { @is_fast = not @is_fast }
+
+task run_clock {
+  run while @is_running and not @season.is_over()
+
+  var last_frame = await Window.next_frame()
+  var due = 0.0
+  loop {
+    now = await Window.next_frame()
+
+    // A hidden tab gets no frames, so a long gap counts as a short one.
+    seconds = min(now - last_frame, 250.0) / 1000.0
+    last_frame = now
+    due += seconds * minutes_per_second * (if @is_fast { 4.0 } else { 1.0 })
+    minutes = due.floor().to_int_clamped()
+    due -= F64(minutes)
+    if minutes > 0 { pass(minutes) }
+  }
+}
+
+fn pass(minutes: Int) {
+  for _ in 0..minutes { @season.advance() }
+
+  @water.follow(@season.glacier, minutes)
+}
