@@ -1,12 +1,12 @@
-import ./game
 import ./stage { Stage }
+import ./toolbar { Toolbar }
 
 view Page() {
   <main class="dark">
-    <button on.click={game.toggle_running()}>
-      if game.is_running { "Pause" } else { "Start" }
-    </button>
-    <button aria-pressed={game.is_fast} on.click={game.toggle_speed()}>"Fast"</button>
-    <Stage/>
+    <header><h1>"Rivers on the Ice"</h1></header>
+    <div class="field">
+      <Toolbar/>
+      <Stage/>
+    </div>
   </main>
 }

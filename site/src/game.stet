@@ -1,4 +1,6 @@
 // The summer that's being played, and its clock.
+import ./rules/crew { Tool }
+import ./rules/grid { Spot }
 import ./rules/landscape
 import ./rules/summer { Summer }
 import ./shapes/ripples { Ripples }
@@ -13,6 +15,10 @@ pub var is_fast = false
 
 pub fn toggle_running() { @is_running = not @is_running }
 pub fn toggle_speed() { @is_fast = not @is_fast }
+
+pub fn begin_line(tool: Tool, spot: Spot) { _ = @season.work(tool, spot, none) }
+
+pub fn extend_line(tool: Tool, from: Spot, to: Spot) { _ = @season.work_along(tool, from, to) }
 
 task run_clock {
   run while @is_running and not @season.is_over()

@@ -13,4 +13,19 @@ canvas {
   inset: 0;
   width: 100%;
   height: 100%;
+  cursor: crosshair;
+  outline-offset: -3px;
+  touch-action: none;
 }
+
+.cursor {
+  position: absolute;
+  width: 1.5cqw;
+  aspect-ratio: 1;
+  translate: -50% -50%;
+  border: 2px solid #12304f;
+  border-radius: 50%;
+  box-shadow: 0 0 0 1.5px white;
+}
+
+.cursor.snow { width: 2.1cqw; background: rgb(255 255 255 / 0.7); }

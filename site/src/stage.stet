@@ -1,9 +1,11 @@
 // The view of the ice.
 import browser
 import ./game
+import ./hand
 import ./paint/brush
 import ./paint/ice
 import ./paint/scene
+import ./pin { Pin }
 
 pub view Stage() {
   <div class="stage">
@@ -18,8 +20,18 @@ pub view Stage() {
       height={brush.height}
       role="img"
       aria-label="The ice"
+      tabindex="0"
+      on.pointerdown={hand.press(event)}
+      on.pointermove={hand.move(event)}
+      on.pointerup={hand.release(event)}
+      on.pointercancel={hand.leave(event)}
+      on.pointerleave={hand.leave(event)}
+      on.keydown={hand.press_key(event)}
       on.mount={await animate(element)}
     ></canvas>
+    if hand.cursor is some(spot) {
+      <Pin spot={spot}><div class="cursor {hand.tool.name}"></div></Pin>
+    }
   </div>
 }
 
@@ -32,6 +44,10 @@ fn animate(canvas: HTMLCanvasElement) {
   pen = brush.pen_for(canvas) else return
   loop {
     scene.paint(pen, game.season, game.water, F64(game.season.minute) / 36.0)
-    _ = await Window.next_frame()
+    painted = @version
+    await until @version != painted
   }
 }
+
+// The picture is painted again only when this changes, so a paused game costs nothing.
+live version = (game.season.minute, game.season.marks.size)

@@ -8,8 +8,6 @@ pub type Cell {
   pub readonly ice: Int,
   pub readonly bed: Int,
   pub readonly water: Int = 0,
-  // How much of the top of the bed is packed snow.
-  pub readonly snow: Int = 0,
   // The rest are totals for the whole summer.
   pub readonly received: Int = 0,
   pub readonly carried: Int = 0,
@@ -29,6 +27,9 @@ pub fn Cell.surface(self) -> Int { @bed + @water }
 // How far the bed lies below the ice that the summer began with.
 pub fn Cell.channel_depth(self) -> Int { max(@ice - @bed, 0) }
 
+// Whether packed snow still stands above the old ice.
+pub fn Cell.is_bank(self) -> Bool { @bed > @ice }
+
 pub fn Cell.receive(edit self, liters: Int) {
   require liters >= 0
 
@@ -47,7 +48,6 @@ pub fn Cell.release(edit self, liters: Int) {
   @water -= liters
   @carried += liters
   @bed -= melted
-  @snow = max(@snow - melted, 0)
 }
 
 pub fn Cell.scrape_to(edit self, level: Int) {
@@ -56,7 +56,6 @@ pub fn Cell.scrape_to(edit self, level: Int) {
   depth = max(@bed - level, 0)
   @bed -= depth
   @scraped += depth
-  @snow = max(@snow - depth, 0)
 }
 
 pub fn Cell.pack_to(edit self, level: Int) {
@@ -65,5 +64,4 @@ pub fn Cell.pack_to(edit self, level: Int) {
   depth = max(level - @bed, 0)
   @bed += depth
   @packed += depth
-  @snow += depth
 }

@@ -34,7 +34,7 @@ test "snow plugs a channel of any depth, and a second pass adds nothing" {
   glacier.scrape_to(at(3, 3), 100)
   var crew = Crew()
   crew.draw(edit glacier, :snow, at(3, 3), at(3, 3))
-  expect (glacier.cells[at(3, 3)].bed, glacier.cells[at(3, 3)].snow) == (1180, 1080)
+  expect (glacier.cells[at(3, 3)].bed, glacier.cells[at(3, 3)].packed) == (1180, 1080)
   crew.draw(edit glacier, :snow, at(3, 3), at(3, 3))
   expect glacier.cells[at(3, 3)].bed == 1180 and crew.effort == 79
 }
@@ -57,7 +57,7 @@ test "a tired crew stops partway, and rest restores them up to a limit" {
   var glacier = flat()
   var crew = Crew()
   crew.draw(edit glacier, :snow, at(0, 0), at(83, 0))
-  expect crew.effort == 0 and glacier.cells.count(cell => cell.snow > 0) == 80
+  expect crew.effort == 0 and glacier.cells.count(cell => cell.is_bank()) == 80
   for effort in [40, 80, 80] {
     crew.rest()
     expect crew.effort == effort

@@ -1,0 +1,24 @@
+/* The ice is as large as it can be without making the page scroll. */
+main {
+  display: grid;
+  grid-template-columns: minmax(0, max(40rem, calc((100dvh - 172px) * 1.5))) minmax(17rem, 21rem);
+  justify-content: center;
+  gap: 8px 18px;
+  padding: 10px 16px;
+}
+
+header {
+  grid-column: 1 / -1;
+  display: flex;
+  flex-wrap: wrap;
+  align-items: center;
+  gap: 6px 12px;
+}
+
+h1 { margin: 0; font-size: 1.7rem; font-style: italic; font-weight: 500; }
+
+.field { display: grid; grid-template-columns: minmax(0, 1fr); gap: 8px; align-content: start; }
+
+@media (max-width: 900px) {
+  main { grid-template-columns: minmax(0, 1fr); padding-inline: 8px; }
+}

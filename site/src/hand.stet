@@ -1,0 +1,100 @@
+// What the player is pointing at, and the line that they're drawing.
+import ./game
+import ./rules/crew { Tool }
+import ./rules/grid { Point, Spot }
+
+// `last` is the square that the line has got to.
+data Drag { pointer: Int, last: Spot }
+
+pub var tool = Tool.scrape
+pub var cursor: Spot? = none
+var drag: Drag? = none
+
+// Whether the last arrow key drew, so that the next one carries on its line.
+var is_keying_line = false
+
+pub fn choose(choice: Tool) {
+  @tool = choice
+  let_go()
+}
+
+fn point_of(event: PointerEvent) -> Point {
+  Point { x: event.x / event.width * F64(grid.columns), y: event.y / event.height * F64(grid.rows) }
+}
+
+// While one finger draws, any others are ignored.
+fn is_stray(event: PointerEvent) -> Bool { @drag is some(held) and held.pointer != event.id }
+
+pub fn press(event: PointerEvent) {
+  if event.button != 0 or is_stray(event) { return }
+  spot = grid.nearest(point_of(event))
+  @cursor = spot
+  @drag = Drag { pointer: event.id, last: spot }
+  game.begin_line(@tool, spot)
+}
+
+pub fn move(event: PointerEvent) {
+  if is_stray(event) { return }
+  if not (0.0 <= event.x <= event.width and 0.0 <= event.y <= event.height) { return leave(event) }
+  point = point_of(event)
+  spot = grid.nearest(point)
+  @cursor = spot
+  last = @drag?.last else return
+
+  // Waiting until the pointer is well clear of the last square keeps a slanting line from turning
+  // into a staircase, which would take more effort.
+  if point.distance_to(grid.center(last)) >= 1.5 { extend(spot) }
+}
+
+pub fn release(event: PointerEvent) {
+  if @drag?.pointer != event.id { return }
+  if @cursor is some(spot) { extend(spot) }
+  let_go()
+}
+
+fn extend(spot: Spot) {
+  held = @drag else return
+  game.extend_line(@tool, held.last, spot)
+  @drag = Drag { ..held, last: spot }
+}
+
+fn let_go() {
+  @drag = none
+  @is_keying_line = false
+}
+
+pub fn leave(event: PointerEvent) {
+  if is_stray(event) { return }
+  let_go()
+  @cursor = none
+}
+
+// A button that's let go in another window is never reported.
+task let_go_on_blur {
+  loop {
+    await Window.wait_for(["blur"])
+    let_go()
+  }
+}
+
+// The arrows move the cursor, and draw while Shift is held.
+pub fn press_key(event: KeyEvent) {
+  (across, down) = match event.key {
+    "ArrowLeft" => (-1, 0)
+    "ArrowRight" => (1, 0)
+    "ArrowUp" => (0, -1)
+    "ArrowDown" => (0, 1)
+    else => return
+  }
+
+  event.prevent_default()
+  from = @cursor else game.season.ponds[0].spot
+  to = grid.beside(from, across, down) else return
+  if event.shift {
+    if not @is_keying_line { game.begin_line(@tool, from) }
+    game.extend_line(@tool, from, to)
+  }
+
+  @is_keying_line = event.shift
+  @cursor = to
+}

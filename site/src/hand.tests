@@ -1,0 +1,62 @@
+import test_tabs { TestColor }
+import ./playing { color, draw, effort, ice, is_water, open_game, pixels, point, sapphire }
+
+with test_tabs
+
+const white = TestColor { r: 255, g: 255, b: 255, a: 255 }
+
+test "a drag scrapes a groove, and a click in a pond does nothing" {
+  tab = open_game()
+  expect color(tab, (45.5, 3.5)).a == 0
+  draw(tab, [(40.5, 3.5), (49.5, 3.5)])
+  expect effort(tab) == "70 m" and color(tab, (45.5, 3.5)).a > 200
+  draw(tab, [sapphire])
+  expect effort(tab) == "70 m" and is_water(color(tab, sapphire))
+}
+
+test "a bank costs nothing the second time, and can be scraped through" {
+  tab = open_game()
+  tab.click("Pack snow")
+  for _ in 0..2 { draw(tab, [(40.5, 3.5), (49.5, 3.5)]) }
+  expect effort(tab) == "70 m" and color(tab, (45.4, 3.4)) == white
+  tab.click("Scrape")
+  draw(tab, [(45.5, 1.5), (45.5, 5.5)])
+  expect color(tab, (45.5, 3.5)) != white and color(tab, (42.4, 3.4)) == white
+}
+
+test "a slow slanting drag costs no more than a quick one" {
+  tab = open_game()
+  draw(tab, List.filled_by(25, step => (40.3 + F64(step) / 4.0, 3.6 + F64(step) / 4.0)))
+  expect effort(tab) == "73 m"
+}
+
+test "a line ends when the pointer is let go or leaves the ice" {
+  tab = open_game()
+  draw(tab, [(40.5, 3.5)])
+  point(tab, (50.5, 3.5))
+  expect effort(tab) == "79 m"
+  draw(tab, [(50.5, 0.5), (50.5, -1.0), (60.5, -1.0), (60.5, 3.5)])
+  expect effort(tab) == "78 m"
+}
+
+test "a second finger doesn't take over a line, and a canceled touch ends it" {
+  tab = open_game()
+  (x, y) = pixels(tab, (40.5, 3.5))
+  tab.finger_down(ice(), x, y)
+  tab.finger_down(ice(), 10.0, 10.0, finger: 2)
+  tab.finger_move(ice(), 90.0, 10.0, finger: 2)
+  tab.finger_up(finger: 2)
+  tab.finger_move(ice(), pixels(tab, (44.5, 3.5)).0, y)
+  expect effort(tab) == "75 m"
+  tab.cancel_touch()
+  draw(tab, [(50.5, 3.5)])
+  expect effort(tab) == "74 m"
+}
+
+test "the arrows move the cursor, and draw with Shift" {
+  tab = open_game()
+  for _ in 0..10 { tab.press_in(ice(), "right") }
+  expect effort(tab) == "80 m"
+  for _ in 0..4 { tab.press_in(ice(), "shift+right") }
+  expect effort(tab) == "75 m" and color(tab, (43.5, 6.5)).a > 200
+}

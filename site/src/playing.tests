@@ -1,0 +1,41 @@
+// Steps and readings that the page tests share. Places are given in meters.
+import test_tabs { BrowserTab, TestColor, css, open_tab, role, wait }
+
+// Some of the first glacier's ponds and shafts.
+pub const sapphire = (32.5, 6.5)
+pub const gullet = (47.5, 15.5)
+
+pub fn open_game(address: Str = "/") -> BrowserTab {
+  tab = open_tab(address)
+  tab.set_frame_rate(4)
+  tab
+}
+
+pub fn ice() -> Text { role(:img, "The ice") }
+
+pub fn pixels(tab: BrowserTab, place: (F64, F64)) -> (F64, F64) {
+  meter = tab.bounding_box(ice()).width / 84.0
+  (place.0 * meter, place.1 * meter)
+}
+
+pub fn point(tab: BrowserTab, place: (F64, F64)) {
+  (x, y) = pixels(tab, place)
+  tab.point_at(ice(), x, y)
+}
+
+pub fn draw(tab: BrowserTab, places: [(F64, F64)]) {
+  point(tab, places[0])
+  tab.pointer_down()
+  for place in places[1..] { point(tab, place) }
+  tab.pointer_up()
+}
+
+pub fn color(tab: BrowserTab, place: (F64, F64)) -> TestColor {
+  wait(500ms)
+  (x, y) = pixels(tab, place)
+  tab.color_at(ice(), x, y)
+}
+
+pub fn is_water(seen: TestColor) -> Bool { seen.a == 255 and seen.b > seen.r + 120 }
+
+pub fn effort(tab: BrowserTab) -> Text { tab.texts(css(".effort strong")).join("") }

@@ -1,0 +1,17 @@
+.toolbar { display: flex; flex-wrap: wrap; align-items: center; gap: 8px; }
+.tools { display: flex; gap: 4px; }
+
+button { min-height: 40px; padding-inline: 14px; }
+button[aria-pressed="true"] { background: var(--snow); color: var(--night); }
+.run { min-width: 9.5rem; }
+
+.effort {
+  display: grid;
+  gap: 4px;
+  width: 8.5rem;
+  margin-inline: 8px auto;
+  color: var(--faint);
+  font-size: 0.82rem;
+}
+
+.effort strong { color: var(--snow); }
