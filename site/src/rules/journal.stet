@@ -1,0 +1,95 @@
+// The field notes, which tell the story of a summer from its surveys.
+import ./course { Course }
+import ./summer { Summer }
+import ./survey { Survey }
+import ./weather
+
+pub type News =
+  | spilled(pond: Text)
+  | captured(pond: Text, by: Text)
+  | overwhelmed(shaft: Text)
+  | flooded(station: Text)
+  | lost(station: Text)
+
+pub data Note { minute: Int, news: News }
+
+pub fn News.sentence(self) -> Text {
+  match self {
+    :spilled(pond) => "{pond} has spilled, and is cutting a river."
+    :captured(pond, by) => "{by}’s river has captured {pond}’s."
+    :overwhelmed(shaft) => "The {shaft} is overwhelmed, and can take no more."
+    :flooded(station) => "Water has reached the {station}."
+    :lost(station) => "The {station} has been washed away."
+  }
+}
+
+// Bad news of these kinds is worth repeating, once a day.
+fn News.can_recur(self) -> Bool { self is :overwhelmed(_) | :flooded(_) }
+
+// A square counts as part of a river once it has carried this many liters.
+const river_liters = 400
+
+pub type Journal { pub readonly notes: List<Note> = [] }
+
+pub fn Journal.new() -> Journal { Journal {} }
+
+pub fn Journal.observe(edit self, summer: Summer, survey: Survey) {
+  today = weather.day_of(summer.minute)
+  for news in river_news(summer, survey) + camp_news(summer, survey) {
+    is_known = @notes.any(
+      note => is_same_story(note.news, news)
+        and (not news.can_recur() or weather.day_of(note.minute) == today)
+    )
+    if not is_known { @notes.push(Note { minute: summer.minute, news }) }
+  }
+}
+
+// Two rivers only meet once, even if the smaller one later outgrows the other.
+fn is_same_story(a: News, b: News) -> Bool {
+  a == b or (a is :captured(pond, by) and b == :captured(by, pond))
+}
+
+fn river_news(summer: Summer, survey: Survey) -> List<News> {
+  var found = List<News>()
+  for index, course in survey.courses {
+    if not is_river(course, summer) { continue }
+    pond = summer.ponds[index].name
+    found.push(:spilled(pond))
+    for other, rival in survey.courses {
+      if is_river(rival, summer) and is_tributary(course, rival, summer) {
+        found.push(:captured(pond, summer.ponds[other].name))
+      }
+    }
+  }
+
+  found
+}
+
+// Whether water has really run over the highest ice on a course.
+fn is_river(course: Course, summer: Summer) -> Bool {
+  brim = course.path.max_by(spot => summer.glacier.cells[spot].ice) else return false
+  summer.glacier.cells[brim].carried >= river_liters
+}
+
+// Whether `course` joins `rival` short of their mouth, having brought less water to the fork.
+fn is_tributary(course: Course, rival: Course, summer: Summer) -> Bool {
+  fork = course.path.find_where(spot => rival.path.has(spot)) else return false
+  rival_fork = rival.path.find(course.path[fork]) else return false
+  if fork == 0 or fork + 3 >= course.path.size { return false }
+  brought = summer.glacier.cells[course.path[fork - 1]].carried
+  river_liters <= brought < summer.glacier.cells[rival.path[max(rival_fork - 1, 0)]].carried
+}
+
+fn camp_news(summer: Summer, survey: Survey) -> List<News> {
+  var found = List<News>()
+  for index, reading in survey.readings {
+    if reading.is_overwhelmed { found.push(:overwhelmed(summer.glacier.shafts[index].name)) }
+  }
+
+  for station in summer.stations {
+    if station.is_wet { found.push(:flooded(station.kind.label.lower_ascii())) }
+    if station.is_lost() { found.push(:lost(station.kind.label.lower_ascii())) }
+  }
+
+  found
+}
