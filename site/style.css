@@ -14,7 +14,10 @@
   --font-heading: "Iowan Old Style", Palatino, Georgia, "Liberation Serif", serif;
 }
 
-body { background: var(--night); color: var(--snow); font-variant-numeric: tabular-nums; }
+html, body, main { background: var(--night); color: var(--snow); font-variant-numeric: tabular-nums; }
+
+button:not(.primary) { background: var(--line); }
+button:not(.primary):hover { filter: brightness(1.15); }
 
 progress {
   appearance: none;

@@ -1,8 +1,10 @@
 // The summer that's being played, and its clock.
 import ./rules/crew { Tool }
 import ./rules/grid { Spot }
+import ./rules/journal { Journal }
 import ./rules/landscape
-import ./rules/summer { Summer }
+import ./rules/summer { Outcome, Summer }
+import ./rules/survey { Survey }
 import ./shapes/ripples { Ripples }
 
 const minutes_per_second = 36.0
@@ -10,15 +12,21 @@ const minutes_per_second = 36.0
 pub var number = 1
 pub var season = Summer(landscape.generate(@number))
 pub var water = Ripples(@season.glacier)
+pub var latest = Survey(@season)
+pub var diary = Journal()
 pub var is_running = false
 pub var is_fast = false
 
 pub fn toggle_running() { @is_running = not @is_running }
 pub fn toggle_speed() { @is_fast = not @is_fast }
 
-pub fn begin_line(tool: Tool, spot: Spot) { _ = @season.work(tool, spot, none) }
+pub fn begin_line(tool: Tool, spot: Spot) { after_work([@season.work(tool, spot, none)]) }
 
-pub fn extend_line(tool: Tool, from: Spot, to: Spot) { _ = @season.work_along(tool, from, to) }
+pub fn extend_line(tool: Tool, from: Spot, to: Spot) { after_work(@season.work_along(tool, from, to)) }
+
+fn after_work(outcomes: [Outcome]) {
+  if outcomes.has(:done) { @latest.courses = survey.forecast(@season) }
+}
 
 task run_clock {
   run while @is_running and not @season.is_over()
@@ -39,7 +47,14 @@ task run_clock {
 }
 
 fn pass(minutes: Int) {
-  for _ in 0..minutes { @season.advance() }
+  for _ in 0..minutes {
+    if @season.is_over() { break }
+    @season.advance()
+    if @season.minute % survey.interval == 0 {
+      @latest.repeat(@season)
+      @diary.observe(@season, @latest)
+    }
+  }
 
   @water.follow(@season.glacier, minutes)
 }

@@ -2,6 +2,7 @@
 import browser
 import ./game
 import ./hand
+import ./labels { Labels }
 import ./paint/brush
 import ./paint/ice
 import ./paint/scene
@@ -29,6 +30,7 @@ pub view Stage() {
       on.keydown={hand.press_key(event)}
       on.mount={await animate(element)}
     ></canvas>
+    <Labels/>
     if hand.cursor is some(spot) {
       <Pin spot={spot}><div class="cursor {hand.tool.name}"></div></Pin>
     }
@@ -43,7 +45,7 @@ fn paint_ice(canvas: HTMLCanvasElement) {
 fn animate(canvas: HTMLCanvasElement) {
   pen = brush.pen_for(canvas) else return
   loop {
-    scene.paint(pen, game.season, game.water, F64(game.season.minute) / 36.0)
+    scene.paint(pen, game.season, game.water, game.latest.courses)
     painted = @version
     await until @version != painted
   }

@@ -1,0 +1,30 @@
+// The clock, and the week's forecast.
+import icons { Icon }
+import ./game
+import ./rules/summer
+import ./rules/weather { Sky, minutes_per_day }
+
+pub view Calendar() {
+  live today = weather.day_of(game.season.minute)
+
+  <p class="clock">"Day {@today + 1}, {weather.clock(game.season.minute)}"</p>
+  <div class="forecast">
+    <small>"Each pond’s peak melt, in liters a minute"</small>
+    <ol aria-label="Forecast">
+      for day, sky in weather.forecast key day {
+        <li class={sky.name} aria-current={day == @today} data-tip="Day {day + 1}: {sky.label}">
+          <Icon name={symbol(sky)} aria-label={sky.label}/>
+          <b>{summer.pond_share(sky.melt, game.season.ponds.size)}</b>
+          <progress aria-label="Day {day + 1}" max={minutes_per_day} value={(game.season.minute - day * minutes_per_day).clamp(0, minutes_per_day)}></progress>
+        </li>
+      }
+    </ol>
+  </div>
+}
+
+table symbol(sky: Sky) -> icons.Drawing {
+  :cloudy => icons.cloud
+  :hazy => icons.cloud_sun
+  :sunny => icons.sun
+  :hot => icons.thermometer_sun
+}

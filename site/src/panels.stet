@@ -1,0 +1,87 @@
+// The figures beside the ice.
+import ./game
+import ./rules/camp { Station }
+import ./rules/weather
+
+pub view Panels() {
+  <aside>
+    <Camp/>
+    <Shafts/>
+    <Budget/>
+    <Notes/>
+  </aside>
+}
+
+view Camp() {
+  <section class="camp">
+    <h2>"Camp"</h2>
+    <ul>
+      for index, station in game.season.stations key index {
+        threats = game.latest.feeders(:station(index), game.season)
+        <li class.alarm={station.is_wet} class.lost={station.is_lost()}>
+          <span>{station.kind.label}</span>
+          <small>{trouble(station, threats)}</small>
+          <b>"{station.condition()}%"</b>
+          <progress
+            aria-label={station.kind.label}
+            max="100"
+            value={station.condition()}
+          ></progress>
+        </li>
+      }
+    </ul>
+  </section>
+}
+
+fn trouble(station: Station, threats: [Text]) -> Text {
+  if station.is_lost() { return "washed away" }
+  if station.is_wet { return "flooding" }
+  match threats {
+    [] => ""
+    [pond] => "below {pond}"
+    else => "below {threats.size} ponds"
+  }
+}
+
+view Shafts() {
+  <section class="shafts">
+    <h2>"Shafts" <small>"liters a minute"</small></h2>
+    <ul>
+      for index, shaft in game.season.glacier.shafts key index {
+        reading = game.latest.readings[index]
+        <li class.alarm={reading.is_overwhelmed}>
+          <span>{shaft.name}</span>
+          <small>{game.latest.feeders(:shaft(index), game.season).join(", ")}</small>
+          <b>"{reading.intake} of {shaft.capacity}"</b>
+          <progress aria-label={shaft.name} max={shaft.capacity} value={reading.intake}></progress>
+        </li>
+      }
+    </ul>
+  </section>
+}
+
+view Budget() {
+  <section class="budget">
+    <h2>"Water" <small>"liters"</small></h2>
+    <dl>
+      <div><dt>"melted"</dt><dd>{game.season.glacier.melted.with_commas()}</dd></div>
+      <div><dt>"= on the ice"</dt><dd>{game.season.glacier.stored().with_commas()}</dd></div>
+      <div><dt>"+ drained"</dt><dd>{game.season.glacier.drained().with_commas()}</dd></div>
+    </dl>
+  </section>
+}
+
+view Notes() {
+  <section class="notes">
+    <h2>"Field notes"</h2>
+    <ol tabindex="0" aria-label="Field notes">
+      for index, note in game.diary.notes.reversed() key index {
+        <li>
+          <small>"Day {weather.day_of(note.minute) + 1}, {weather.clock(note.minute)} "</small>
+          <span>{note.news.sentence()}</span>
+        </li>
+      }
+      <li><small>"Day 1, 04:00 "</small><span>"The ponds are nearly full."</span></li>
+    </ol>
+  </section>
+}
