@@ -15,7 +15,11 @@ pub view Calendar() {
         <li class={sky.name} aria-current={day == @today} data-tip="Day {day + 1}: {sky.label}">
           <Icon name={symbol(sky)} aria-label={sky.label}/>
           <b>{summer.pond_share(sky.melt, game.season.ponds.size)}</b>
-          <progress aria-label="Day {day + 1}" max={minutes_per_day} value={(game.season.minute - day * minutes_per_day).clamp(0, minutes_per_day)}></progress>
+          <progress
+            aria-label="Day {day + 1}"
+            max={minutes_per_day}
+            value={(game.season.minute - day * minutes_per_day).clamp(0, minutes_per_day)}
+          ></progress>
         </li>
       }
     </ol>
@@ -24,7 +28,7 @@ pub view Calendar() {
 
 table symbol(sky: Sky) -> icons.Drawing {
   :cloudy => icons.cloud
-  :hazy => icons.cloud_sun
-  :sunny => icons.sun
-  :hot => icons.thermometer_sun
+  :hazy   => icons.cloud_sun
+  :sunny  => icons.sun
+  :hot    => icons.thermometer_sun
 }

@@ -22,7 +22,9 @@ pub fn toggle_speed() { @is_fast = not @is_fast }
 
 pub fn begin_line(tool: Tool, spot: Spot) { after_work([@season.work(tool, spot, none)]) }
 
-pub fn extend_line(tool: Tool, from: Spot, to: Spot) { after_work(@season.work_along(tool, from, to)) }
+pub fn extend_line(tool: Tool, from: Spot, to: Spot) {
+  after_work(@season.work_along(tool, from, to))
+}
 
 fn after_work(outcomes: [Outcome]) {
   if outcomes.has(:done) { @latest.courses = survey.forecast(@season) }

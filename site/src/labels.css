@@ -1,10 +1,10 @@
 span { position: absolute; white-space: nowrap; }
 
 .pond {
-  translate: -50% -50%;
-  color: white;
+  translate: -50% -125%;
+  color: #0a3866;
   font: italic 600 max(9px, 1.6cqw) var(--font-heading);
-  text-shadow: 0 0 2px #06407a, 0 0 3px #06407a, 0 1px 4px #06407a;
+  text-shadow: 0 0 2px white, 0 0 3px white, 0 0 5px white;
 }
 
 .tag {

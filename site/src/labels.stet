@@ -16,7 +16,9 @@ pub view Labels() {
   }
   for index, station in game.season.stations key index {
     if station.is_wet {
-      <Pin spot={station.spot}><span class="tag alarm flooding">"Flooding " <b>"{station.condition()}%"</b></span></Pin>
+      <Pin spot={station.spot}>
+        <span class="tag alarm flooding">"Flooding " <b>"{station.condition()}%"</b></span>
+      </Pin>
     }
   }
 }

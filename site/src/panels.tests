@@ -11,9 +11,9 @@ fn number(text: Str) -> Int { text.replace(",", "").to_int() else panic("not a n
 
 test "a groove to a shaft changes the forecast at once" {
   tab = open_game()
-  expect tab.texts(css(".shafts li small")) == ["", "", "Cobalt"]
+  expect tab.texts(css(".shafts li small")) == ["", "", ""]
   draw(tab, [sapphire, gullet])
-  expect tab.texts(css(".shafts li small")) == ["Sapphire", "", "Cobalt"]
+  expect tab.texts(css(".shafts li small")) == ["Sapphire", "", ""]
 }
 
 test "the forecast gives each pond a sixth of seven eighths of the melt" {
@@ -43,8 +43,8 @@ test "two ponds overwhelm the Straw, and the water still adds up" {
   tab.click("Start the thaw")
   wait(5s)
   tab.click("Pause")
-  expect tab.texts(css(".shafts li b")) == ["0 of 15", "8 of 8", "0 of 30"]
-  expect tab.texts(css(".shaft.alarm")) == ["Straw 8/8"]
+  expect tab.texts(css(".shafts li b")) == ["0 of 15", "7 of 7", "0 of 30"]
+  expect tab.texts(css(".shaft.alarm")) == ["Straw 7/7"]
   expect tab.is_visible("The Straw is overwhelmed, and can take no more.")
   [melted, stored, drained] = tab.texts(css(".budget dd")).map(number) else panic("three figures")
   expect melted == stored + drained

@@ -1,12 +1,13 @@
 // Everything on the ice that changes.
 import browser
 import ../rules/course { Course }
+import ../rules/glacier { Glacier }
 import ../rules/grid { columns, rows }
 import ../rules/summer { Summer }
 import ../rules/weather
 import ../shapes/ripples { Ripples }
 import ../shapes/streams { meander }
-import ./brush { Pen, polyline, stroke }
+import ./brush { Pen, disc }
 import ./landmarks
 import ./water
 import ./works
@@ -18,24 +19,21 @@ pub fn paint(pen: Pen, summer: Summer, ripples: Ripples, courses: [Course]) {
   works.paint_grooves(pen, summer)
   water.paint(pen, summer.glacier, ripples, seconds)
   works.paint_banks(pen, summer)
-  for course in courses { paint_course(pen, course) }
+  for course in courses { paint_course(pen, course, summer.glacier) }
   for shaft in summer.glacier.shafts { landmarks.paint_shaft(pen, shaft, seconds) }
   for station in summer.stations { landmarks.paint_station(pen, station) }
 }
 
-// The dots begin a little way out, to leave room for the pond's name.
-fn paint_course(pen: Pen, course: Course) {
-  points = course.path[min(3, course.path.size)..].map(meander)
-  polyline(pen, points.map(point => (point.x, point.y)))
-  pen.save()
-  pen.set_line_dash([0.01, 0.85])
-  match course.mouth {
-    :station(_) => {
-      stroke(pen, "white", 0.56)
-      stroke(pen, "#e5432a", 0.42)
+// A course is dotted in red if it's heading for the camp. Across a pond it needs no dots.
+fn paint_course(pen: Pen, course: Course, glacier: Glacier) {
+  for spot in course.path {
+    cell = glacier.cells[spot]
+    if cell.water > 20 and cell.surface() > cell.ice { continue }
+    if course.mouth is :station(_) {
+      disc(pen, meander(spot), 0.32, "white")
+      disc(pen, meander(spot), 0.24, "#e5432a")
+    } else if cell.carried < 1000 {
+      disc(pen, meander(spot), 0.18, "#0b4f94")
     }
-    :shaft(_) => stroke(pen, "#0b4f94", 0.26)
   }
-
-  pen.restore()
 }

@@ -4,14 +4,16 @@ import ../rules/summer { Mark, Summer }
 import ../shapes/streams { meander }
 import ./brush { Pen, stroke }
 
+// Where one mark carries on from another, the line cuts the corner between them.
 pub fn trace_marks(pen: Pen, marks: [Mark]) {
   pen.begin_path()
-  for mark in marks {
+  for index, mark in marks {
     (from, to) = (meander(mark.from), meander(mark.to))
-    pen.move_to(from.x, from.y)
+    if index == 0 or marks[index - 1].to != mark.from { pen.move_to(from.x, from.y) }
+    pen.line_to((from.x + to.x) / 2.0, (from.y + to.y) / 2.0)
 
     // A browser may skip a line of no length, which is what a single click makes.
-    pen.line_to(to.x + 0.001, to.y)
+    if marks.get(index + 1)?.from != mark.to { pen.line_to(to.x + 0.001, to.y) }
   }
 }
 

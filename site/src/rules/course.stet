@@ -8,44 +8,66 @@ pub type Mouth = shaft(Int) | station(Int)
 
 pub data Course { path: List<Spot>, mouth: Mouth }
 
-// A square at the water's edge. `order` settles ties in favor of the square that was reached first.
-data Edge { spot: Spot, surface: Int, order: Int }
+// A step that the water could take. `order` settles ties in favor of the one that was found first.
+data Step { from: Spot, to: Spot, surface: Int, order: Int }
 
-fn is_lower(a: Edge, b: Edge) -> Bool {
+fn is_lower(a: Step, b: Step) -> Bool {
   a.surface < b.surface or (a.surface == b.surface and a.order < b.order)
 }
 
 fn mouth_at(spot: Spot, glacier: Glacier, stations: [Station]) -> Mouth? {
-  if glacier.shafts.find_where(shaft => shaft.spot == spot) is some(index) { return :shaft(index) }
+  for index, shaft in glacier.shafts {
+    // Water that backs up at a shaft makes a pool, and to reach that is to reach the shaft.
+    reach = if glacier.cells[shaft.spot].water > 0 and glacier.cells[spot].water > 0 {
+      1
+    } else {
+      0
+    }
+
+    if grid.steps_between(shaft.spot, spot) <= reach { return :shaft(index) }
+  }
+
   :station(try stations.find_where(station => station.stands_on(spot)))
 }
 
-// Rising water always takes the lowest square at its edge. So this runs down each slope, and fills
-// each hollow until it spills. It's none only if there are no shafts or stations at all.
+// Runs down each slope as the water would, and fills each hollow until it spills over the lowest
+// square at its edge. It's none only if there are no shafts or stations at all.
 pub fn trace_from(source: Spot, glacier: Glacier, stations: [Station]) -> Course? {
-  var came_from = Map<Spot, Spot>()
-  var edges = Heap<Edge>()
-  edges.push(Edge { spot: source, surface: 0, order: 0 }, is_lower)
+  var came_from = Map<Spot, Spot>(), found = Set<Spot>(), edge = Heap<Step>()
+  var here = source
+  came_from[source] = source
   loop {
-    here = (try edges.pop(is_lower)).spot
     if mouth_at(here, glacier, stations) is some(mouth) {
       return Course { path: path_to(here, came_from), mouth }
     }
 
-    for next in grid.patch(here) {
-      if next == source or came_from.has(next) { continue }
-      came_from[next] = here
-      edges.push(
-        Edge { spot: next, surface: glacier.cells[next].surface(), order: came_from.size },
+    for to in grid.patch(here) {
+      if found.has(to) { continue }
+      found.add(to)
+      edge.push(
+        Step { from: here, to, surface: glacier.cells[to].surface(), order: found.size },
         is_lower,
       )
     }
+
+    var from = here, to = glacier.downhill(here) else here
+    while came_from.has(to) {
+      step = try edge.pop(is_lower)
+      (from, to) = (step.from, step.to)
+    }
+
+    came_from[to] = from
+    here = to
   }
 }
 
 fn path_to(end: Spot, came_from: Map<Spot, Spot>) -> List<Spot> {
   var path: List<Spot> = [end]
-  while came_from.get(path[path.size - 1]) is some(earlier) { path.push(earlier) }
+  var here = end
+  while came_from.get(here) is some(earlier) and earlier != here {
+    path.push(earlier)
+    here = earlier
+  }
 
   path.reversed()
 }

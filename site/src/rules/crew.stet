@@ -12,7 +12,7 @@ pub const most_effort = 80
 const scratch_depth = 70
 const deepest_scrape = 260
 const groove_fall = 12
-const bank_height = 180
+const bank_height = 150
 
 pub type Crew { pub readonly effort: Int = most_effort }
   claim 0 <= @effort <= most_effort

@@ -34,9 +34,9 @@ test "snow plugs a channel of any depth, and a second pass adds nothing" {
   glacier.scrape_to(at(3, 3), 100)
   var crew = Crew()
   crew.draw(edit glacier, :snow, at(3, 3), at(3, 3))
-  expect (glacier.cells[at(3, 3)].bed, glacier.cells[at(3, 3)].packed) == (1180, 1080)
+  expect (glacier.cells[at(3, 3)].bed, glacier.cells[at(3, 3)].packed) == (1150, 1050)
   crew.draw(edit glacier, :snow, at(3, 3), at(3, 3))
-  expect glacier.cells[at(3, 3)].bed == 1180 and crew.effort == 79
+  expect glacier.cells[at(3, 3)].bed == 1150 and crew.effort == 79
 }
 
 test "a slanting bank doesn't leak at its corners" {

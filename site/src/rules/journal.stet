@@ -76,6 +76,10 @@ fn is_tributary(course: Course, rival: Course, summer: Summer) -> Bool {
   fork = course.path.find_where(spot => rival.path.has(spot)) else return false
   rival_fork = rival.path.find(course.path[fork]) else return false
   if fork == 0 or fork + 3 >= course.path.size { return false }
+
+  // Courses also meet in a lake, but that's no capture.
+  meeting = summer.glacier.cells[course.path[fork]]
+  if meeting.surface() > meeting.ice { return false }
   brought = summer.glacier.cells[course.path[fork - 1]].carried
   river_liters <= brought < summer.glacier.cells[rival.path[max(rival_fork - 1, 0)]].carried
 }

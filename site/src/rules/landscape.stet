@@ -12,7 +12,7 @@ pub data Pond { name: Text, spot: Spot }
 pub data Landscape { glacier: Glacier, ponds: List<Pond>, stations: List<Station> }
 
 const pond_names: List<Text> = ["Sapphire", "Teacup", "Inkwell", "Mirror", "Kettle", "Cobalt"]
-const shaft_sizes: List<(Text, Size)> = [("Straw", 8), ("Gullet", 15), ("Abyss", 30)]
+const shaft_sizes: List<(Text, Size)> = [("Straw", 7), ("Gullet", 15), ("Abyss", 30)]
 
 const middle = Point { x: F64(grid.columns) / 2.0, y: F64(grid.rows) / 2.0 }
 

@@ -75,7 +75,9 @@ fn spread_melt(edit glacier: Glacier, ponds: [Pond], stations: [Station], liters
 }
 
 // About how much of that melt each pond gets.
-pub fn pond_share(liters: Int, pond_count: Int) -> Int { (liters * 7 + 4 * pond_count) / (8 * pond_count) }
+pub fn pond_share(liters: Int, pond_count: Int) -> Int {
+  (liters * 7 + 4 * pond_count) / (8 * pond_count)
+}
 
 // Has the crew work on the next meter of a line, which has come from the square `behind`.
 pub fn Summer.work(edit self, tool: Tool, spot: Spot, behind: Spot?) -> Outcome {

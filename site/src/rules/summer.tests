@@ -74,3 +74,20 @@ test "a summer melts just what was forecast, and then takes no more work" {
     == List.filled_by(7 * 24 * 60, minute => weather.melt_at(minute)).sum()
   expect summer.work(:snow, at(3, 3), none) == :too_late
 }
+
+// Where two ways down are nearly as steep, the stream's own depth can tip it the other way.
+test "nine in ten of the first forecasts are where the water really goes" {
+  set_time_limit(120s)
+  var right = 0
+  for number in 1..=10 {
+    var summer = Summer(landscape.generate(number))
+    courses = summer.ponds.map(pond => summer.course_from(pond.spot))
+    for _ in 0..2 * weather.minutes_per_day { summer.advance() }
+    right += courses.count(
+      course => course.path[..min(14, course.path.size)].last() is some(spot)
+        and summer.glacier.cells[spot].carried > 1000
+    )
+  }
+
+  expect right >= 54
+}

@@ -17,8 +17,8 @@ pub fn reaches(glacier: Glacier, water: Ripples, least: Int) -> List<Reach> {
   var found = List<Reach>()
   for spot, cell in glacier.cells {
     if cell.carried < least or is_shaft(glacier, spot) { continue }
-    next = below(spot, surface)
-    after = if is_shaft(glacier, next) { next } else { below(next, surface) }
+    next = onward(spot, surface, glacier)
+    after = if is_shaft(glacier, next) { next } else { onward(next, surface, glacier) }
     bend = meander(next)
     found.push(Reach {
       spot,
@@ -29,6 +29,16 @@ pub fn reaches(glacier: Glacier, water: Ripples, least: Int) -> List<Reach> {
   }
 
   found
+}
+
+// A river that runs in pulses can have a square that's a slight hollow on average. It carries on
+// through the busiest neighbor that doesn't lead back.
+fn onward(spot: Spot, surface: [F64], glacier: Glacier) -> Spot {
+  next = below(spot, surface)
+  if next != spot { return next }
+  ways_out = grid.patch(spot).filter(other => below(other, surface) != spot)
+  busiest = ways_out.max_by(other => glacier.cells[other].carried) else return spot
+  if 2 * glacier.cells[busiest].carried >= glacier.cells[spot].carried { busiest } else { spot }
 }
 
 fn is_shaft(glacier: Glacier, spot: Spot) -> Bool {
