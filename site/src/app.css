@@ -19,6 +19,21 @@ h1 { margin: 0; font-size: 1.7rem; font-style: italic; font-weight: 500; }
 
 .field { display: grid; grid-template-columns: minmax(0, 1fr); gap: 8px; align-content: start; }
 
+.advice {
+  display: flex;
+  align-items: center;
+  gap: 10px;
+  min-height: 50px;
+  margin: 0;
+  padding: 4px 14px;
+  border-radius: 12px;
+  background: var(--panel);
+  font-size: 0.95rem;
+  line-height: 1.3;
+}
+
+.advice :global(svg) { flex: none; color: var(--sun); }
+
 @media (max-width: 900px) {
   main { grid-template-columns: minmax(0, 1fr); padding-inline: 8px; }
 }

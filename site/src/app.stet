@@ -1,17 +1,52 @@
+import icons { Icon }
+import widgets/shortcuts
+import widgets/toasts
 import widgets/tooltips
 import ./calendar { Calendar }
+import ./game
+import ./hand
+import ./help { Help, Shortcut }
 import ./panels { Panels }
+import ./rules/advice { advice }
 import ./stage { Stage }
 import ./toolbar { Toolbar }
 
+var shows_help = false
+
+fn run(shortcut: Shortcut) {
+  match shortcut {
+    :scrape => hand.choose(:scrape)
+    :snow => hand.choose(:snow)
+    :pause => game.toggle_running()
+    :speed => game.toggle_speed()
+    :help => {
+      game.pause()
+      @shows_help = true
+    }
+  }
+}
+
 view Page() {
-  <main class="dark">
-    <header><h1>"Rivers on the Ice"</h1><Calendar/></header>
+  var listener = shortcuts.Listener()
+
+  <main class="dark" on.keydown={if @listener.press(event, help.commands) is some(id) { run(id) }}>
+    <header>
+      <h1>"Rivers on the Ice"</h1>
+      <button class="icon" aria-label="How to play" data-tip="How to play" on.click={run(:help)}>
+        <Icon name={icons.circle_question_mark}/>
+      </button>
+      <Calendar/>
+    </header>
     <div class="field">
       <Toolbar/>
       <Stage/>
+      <p class="advice" role="status">
+        <Icon name={icons.radio}/>{advice(game.season, game.latest)}
+      </p>
     </div>
     <Panels/>
+    if @shows_help { <Help on.close={@shows_help = false}/> }
+    <toasts.ToastList/>
     <tooltips.Tooltips/>
   </main>
 }

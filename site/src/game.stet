@@ -1,4 +1,5 @@
 // The summer that's being played, and its clock.
+import widgets/toasts
 import ./rules/crew { Tool }
 import ./rules/grid { Spot }
 import ./rules/journal { Journal }
@@ -18,9 +19,18 @@ pub var is_running = false
 pub var is_fast = false
 
 pub fn toggle_running() { @is_running = not @is_running }
+pub fn pause() { @is_running = false }
 pub fn toggle_speed() { @is_fast = not @is_fast }
 
-pub fn begin_line(tool: Tool, spot: Spot) { after_work([@season.work(tool, spot, none)]) }
+pub fn begin_line(tool: Tool, spot: Spot) {
+  outcome = @season.work(tool, spot, none)
+  if outcome == :occupied {
+    toasts.show("The crew can’t work on a shaft, or under the camp.")
+  }
+
+  if outcome == :exhausted { toasts.show("The crew needs a night’s rest first.") }
+  after_work([outcome])
+}
 
 pub fn extend_line(tool: Tool, from: Spot, to: Spot) {
   after_work(@season.work_along(tool, from, to))

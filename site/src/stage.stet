@@ -28,6 +28,7 @@ pub view Stage() {
       on.pointercancel={hand.leave(event)}
       on.pointerleave={hand.leave(event)}
       on.keydown={hand.press_key(event)}
+      on.keydown.space.prevent={game.toggle_running()}
       on.mount={await animate(element)}
     ></canvas>
     <Labels/>

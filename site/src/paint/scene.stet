@@ -9,6 +9,7 @@ import ../shapes/ripples { Ripples }
 import ../shapes/streams { meander }
 import ./brush { Pen, disc }
 import ./landmarks
+import ./night
 import ./water
 import ./works
 
@@ -18,9 +19,11 @@ pub fn paint(pen: Pen, summer: Summer, ripples: Ripples, courses: [Course]) {
   pen.clear_rect(0, 0, columns, rows)
   works.paint_grooves(pen, summer)
   water.paint(pen, summer.glacier, ripples, seconds)
+  night.paint_frost(pen, summer.minute)
   works.paint_banks(pen, summer)
   for course in courses { paint_course(pen, course, summer.glacier) }
   for shaft in summer.glacier.shafts { landmarks.paint_shaft(pen, shaft, seconds) }
+  night.paint_darkness(pen, summer.minute, summer.stations)
   for station in summer.stations { landmarks.paint_station(pen, station) }
 }
 

@@ -1,0 +1,36 @@
+// How to play, and the keys.
+import widgets/dialog
+import widgets/shortcuts { Command }
+
+pub type Shortcut = scrape | snow | pause | speed | help
+
+pub const commands: List<Command<Shortcut>> = [
+  Command { id: :scrape, label: "Scrape", keys: "1" },
+  Command { id: :snow, label: "Pack snow", keys: "2" },
+  Command { id: :pause, label: "Pause or resume", keys: "p" },
+  Command { id: :speed, label: "Change speed", keys: "f" },
+  Command { id: :help, label: "How to play", keys: "?" },
+]
+
+pub view Help(on.close) {
+  <dialog.Dialog aria-label="How to play" on.close={on.close()}>
+    <h2>"Keep the camp dry for seven days"</h2>
+    <p>
+      <strong>"Scrape"</strong>
+      " by dragging from the water to where it should go. Running water deepens the groove by itself, and a deep river can steal the streams beside it."
+    </p>
+    <p>
+      <strong>"Pack snow"</strong>
+      " across a channel to plug it, or all round a tent. A bank stands 15 cm high, so it won’t hold back a deep lake."
+    </p>
+    <p>
+      <strong>"Shafts"</strong>
+      " have limits. “Straw 5/7” is swallowing 5 liters a minute, and can take 7. Compare that with the forecast, and mind the heat wave on day 6."
+    </p>
+    <p>
+      "You can work while the game is paused. On the ice, the arrow keys move the cursor, and Shift makes them draw."
+    </p>
+    <shortcuts.Sheet commands={commands}/>
+    <footer><button class="primary" on.click={on.close()}>"Back to the ice"</button></footer>
+  </dialog.Dialog>
+}
