@@ -7,6 +7,7 @@ import ./game
 import ./hand
 import ./help { Help, Shortcut }
 import ./panels { Panels }
+import ./report { Report }
 import ./rules/advice { advice }
 import ./stage { Stage }
 import ./toolbar { Toolbar }
@@ -38,15 +39,17 @@ view Page() {
       <Calendar/>
     </header>
     <div class="field">
-      <Toolbar/>
-      <Stage/>
-      <p class="advice" role="status">
-        <Icon name={icons.radio}/>{advice(game.season, game.latest)}
-      </p>
+      if game.season.is_over() { <Report/> } else { <Field/> }
     </div>
     <Panels/>
     if @shows_help { <Help on.close={@shows_help = false}/> }
     <toasts.ToastList/>
     <tooltips.Tooltips/>
   </main>
+}
+
+view Field() {
+  <Toolbar/>
+  <Stage/>
+  <p class="advice" role="status"><Icon name={icons.radio}/>{advice(game.season, game.latest)}</p>
 }

@@ -58,7 +58,7 @@ fn extend(spot: Spot) {
   @drag = Drag { ..held, last: spot }
 }
 
-fn let_go() {
+pub fn let_go() {
   @drag = none
   @is_keying_line = false
 }

@@ -7,18 +7,35 @@ import ./paint/brush
 import ./paint/ice
 import ./paint/scene
 import ./pin { Pin }
+import ./rules/grid { columns, rows }
+
+// The canvases have about as many pixels as the screen gives them.
+var pixels_per_meter = 10
+
+fn follow_size(stage: HTMLElement) {
+  ResizeObserver(_ => {
+    pixels = F64(stage.client_width) * window.device_pixel_ratio
+    @pixels_per_meter = (pixels / F64(columns)).ceil().to_int_clamped(6, 24)
+  }).observe(stage)
+}
 
 pub view Stage() {
-  <div class="stage">
+  live width = columns * @pixels_per_meter
+  live height = rows * @pixels_per_meter
+
+  // A new size wipes a canvas, so it's also the key that has each one painted afresh.
+  <div class="stage" on.mount={follow_size(element)}>
     <canvas
-      width={brush.width}
-      height={brush.height}
+      key={@width}
+      width={@width}
+      height={@height}
       aria-hidden="true"
       on.mount={paint_ice(element)}
     ></canvas>
     <canvas
-      width={brush.width}
-      height={brush.height}
+      key={@width}
+      width={@width}
+      height={@height}
       role="img"
       aria-label="The ice"
       tabindex="0"
@@ -44,6 +61,8 @@ fn paint_ice(canvas: HTMLCanvasElement) {
 }
 
 fn animate(canvas: HTMLCanvasElement) {
+  // If the last canvas went in the middle of a drag, it never heard the pointer being let go.
+  hand.let_go()
   pen = brush.pen_for(canvas) else return
   loop {
     scene.paint(pen, game.season, game.water, game.latest.courses)

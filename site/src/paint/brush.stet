@@ -7,12 +7,9 @@ import ../shapes/streams { Reach }
 
 pub type Pen = CanvasRenderingContext2D
 
-pub const pixels_per_meter = 20
-pub const width = grid.columns * pixels_per_meter
-pub const height = grid.rows * pixels_per_meter
-
 pub fn pen_for(canvas: HTMLCanvasElement) -> Pen? {
   pen = try canvas.get_context("2d")
+  pixels_per_meter = F64(canvas.width) / F64(grid.columns)
   pen.reset_transform()
   pen.scale(pixels_per_meter, pixels_per_meter)
   pen.line_cap = :round

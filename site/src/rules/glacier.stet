@@ -1,5 +1,5 @@
 // The ice and its water. No other file can move a liter, so the claims here cover the whole game.
-import ./cell { Cell }
+import ./cell { Cell, liters_per_millimeter }
 import ./grid { Spot, spot_count }
 import ./shaft { Shaft }
 
@@ -27,6 +27,15 @@ pub fn Glacier.drained(self) -> Int {
   claim @melted == @stored() + result
 
   @shafts.sum(shaft => shaft.swallowed)
+}
+
+// The square meters where running water has melted away at least 10 cm.
+pub fn Glacier.carved_area(self) -> Int {
+  @cells.count(cell => cell.carried >= 100 * liters_per_millimeter)
+}
+
+pub fn Glacier.deepest_channel(self) -> Int {
+  @cells.map(cell => cell.channel_depth()).max() else 0
 }
 
 pub fn Glacier.open_shaft(edit self, name: Str, spot: Spot, capacity: Size) {

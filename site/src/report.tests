@@ -1,0 +1,45 @@
+import test_tabs { BrowserTab, TestColor, css, role, wait }
+import ./playing { draw, gullet, open_game, sapphire }
+import ./rules/fixtures { at }
+import ./rules/grid { Spot }
+import ./rules/landscape
+import ./rules/summer { Summer }
+import ./shapes/streams
+
+with test_tabs
+
+fn ink_at(tab: BrowserTab, spot: Spot) -> TestColor {
+  map = role(:img, "The drainage map")
+  meter = tab.bounding_box(map).width / 84.0
+  place = streams.meander(spot)
+  tab.color_at(map, (5.9 + 0.86 * place.x) * meter, (2.0 + 0.86 * place.y) * meter)
+}
+
+test "a summer ends with its figures, and a map of what was dug and what flowed" {
+  set_time_limit(10m)
+  tab = open_game()
+  draw(tab, [sapphire, gullet])
+  tab.click("Pack snow")
+  draw(tab, [(2.5, 2.5), (8.5, 2.5)])
+  tab.click("Fast")
+  tab.click("Start the thaw")
+  wait(71s)
+
+  var expected = Summer(landscape.generate(1))
+  scraped = expected.work_along(:scrape, at(32, 6), at(47, 15)).count(outcome => outcome == :done)
+  _ = expected.work_along(:snow, at(1, 2), at(8, 2))
+  while not expected.is_over() { expected.advance() }
+  carved = expected.glacier.cells.count(cell => cell.carried >= 5000)
+  deepest = expected.glacier.cells.map(cell => cell.ice - cell.bed).max() else 0
+
+  expect tab.texts(css(".camp li b")) == ["0%", "0%", "0%", "100%", "0%"]
+  expect tab.is_visible("The rivers won: 20%")
+  expect tab.texts(css(".field dd"))
+    == ["1 of 5", "{scraped} m", "{carved} m²", "{deepest / 10} cm"]
+  expect ink_at(tab, at(42, 12)) == TestColor { r: 0x17, g: 0x56, b: 0x9c, a: 255 }
+  expect ink_at(tab, at(5, 2)) == TestColor { r: 0x9a, g: 0x88, b: 0xb5, a: 255 }
+
+  tab.click("Save the map")
+  wait(1s)
+  expect tab.downloads().map(file => file.name) == ["glacier-1.png"]
+}
