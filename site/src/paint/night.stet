@@ -17,7 +17,7 @@ pub fn paint_frost(pen: Pen, minute: Int) {
   frost = strength(minute, lead: 20)
   if frost == 0.0 { return }
   pen.global_composite_operation = :source_atop
-  pen.fill_style = "rgb(240 250 255 / {0.68 * frost})"
+  pen.fill_style = "rgb(240 250 255 / {0.6 * frost})"
   pen.fill_rect(0, 0, columns, rows)
   pen.global_composite_operation = :source_over
 }
@@ -26,9 +26,11 @@ pub fn paint_darkness(pen: Pen, minute: Int, stations: [Station]) {
   dark = strength(minute, lead: 240)
   if dark == 0.0 { return }
 
-  // The light turns pink before it turns blue.
-  pen.fill_style = "rgb({255.0 - 235.0 * dark} {130.0 - 100.0 * dark} 105 / {0.52 * dark})"
+  // The light turns pink before it turns blue. It goes under the rivers, which leaves them gleaming.
+  pen.global_composite_operation = :destination_over
+  pen.fill_style = "rgb({255.0 - 235.0 * dark} {130.0 - 90.0 * dark} 100 / {0.62 * dark})"
   pen.fill_rect(0, 0, columns, rows)
+  pen.global_composite_operation = :source_over
   for station in stations {
     if station.is_lost() { continue }
     at = grid.center(station.spot)
