@@ -1,4 +1,5 @@
 import icons { Icon }
+import widgets/dialog
 import widgets/shortcuts
 import widgets/toasts
 import widgets/tooltips
@@ -43,6 +44,7 @@ view Page() {
     </div>
     <Panels/>
     if @shows_help { <Help on.close={@shows_help = false}/> }
+    <dialog.ConfirmDialog/>
     <toasts.ToastList/>
     <tooltips.Tooltips/>
   </main>
@@ -50,6 +52,6 @@ view Page() {
 
 view Field() {
   <Toolbar/>
-  <Stage/>
+  <Stage key={game.number}/>
   <p class="advice" role="status"><Icon name={icons.radio}/>{advice(game.season, game.latest)}</p>
 }

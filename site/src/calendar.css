@@ -25,4 +25,6 @@ progress { grid-column: 1 / -1; height: 3px; --bar: currentColor; }
 @media (max-width: 560px) {
   .forecast { flex-direction: column-reverse; width: 100%; }
   small { max-width: none; }
+  ol { width: 100%; }
+  li { flex: 1; width: auto; padding-inline: 3px; }
 }

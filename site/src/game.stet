@@ -1,5 +1,7 @@
 // The summer that's being played, and its clock.
+import router
 import widgets/toasts
+import ./records
 import ./rules/crew { Tool }
 import ./rules/grid { Spot }
 import ./rules/journal { Journal }
@@ -9,14 +11,35 @@ import ./rules/survey { Survey }
 import ./shapes/ripples { Ripples }
 
 const minutes_per_second = 36.0
+const glacier_count = 9999
 
-pub var number = 1
+pub var number = number_in_address()
 pub var season = Summer(landscape.generate(@number))
 pub var water = Ripples(@season.glacier)
 pub var latest = Survey(@season)
 pub var diary = Journal()
 pub var is_running = false
 pub var is_fast = false
+
+pub live is_under_way = (@season.minute > 0 or not @season.marks.is_empty()) and not @season.is_over()
+
+pub fn is_glacier(choice: Int) -> Bool { 1 <= choice <= glacier_count }
+
+fn number_in_address() -> Int {
+  choice = router.query("glacier")?.to_int() else return 1
+  if is_glacier(choice) { choice } else { 1 }
+}
+
+pub fn begin(choice: Int) {
+  @number = choice
+  @season = Summer(landscape.generate(choice))
+  @water = Ripples(@season.glacier)
+  @latest = Survey(@season)
+  @diary = Journal()
+  @is_running = false
+  @is_fast = false
+  router.replace("?glacier={choice}")
+}
 
 pub fn toggle_running() { @is_running = not @is_running }
 pub fn pause() { @is_running = false }
@@ -69,4 +92,5 @@ fn pass(minutes: Int) {
   }
 
   @water.follow(@season.glacier, minutes)
+  if @season.is_over() { records.remember(@number, @season.score()) }
 }

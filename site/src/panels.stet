@@ -1,10 +1,12 @@
 // The figures beside the ice.
+import ./chooser { Chooser }
 import ./game
 import ./rules/camp { Station }
 import ./rules/weather
 
 pub view Panels() {
   <aside>
+    <Chooser/>
     <Camp/>
     <Shafts/>
     <Budget/>

@@ -20,6 +20,7 @@ pub view Report() {
   <header>
     <h2 tabindex="-1" autofocus>"{verdict(game.season.score())}: {game.season.score()}%"</h2>
     <button on.click={await save_map()}><Icon name={icons.download}/>"Save the map"</button>
+    <button class="primary" on.click={game.begin(game.number)}>"Play again"</button>
   </header>
   <canvas
     id="chart"

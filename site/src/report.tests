@@ -42,4 +42,9 @@ test "a summer ends with its figures, and a map of what was dug and what flowed"
   tab.click("Save the map")
   wait(1s)
   expect tab.downloads().map(file => file.name) == ["glacier-1.png"]
+
+  tab.click("Play again")
+  expect tab.is_visible("Start the thaw")
+  tab.reload()
+  expect tab.is_visible("Best: 20%")
 }

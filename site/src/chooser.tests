@@ -1,0 +1,43 @@
+import test_tabs { css, wait }
+import ./playing { color, draw, effort, is_water, open_game, sapphire }
+
+with test_tabs
+
+test "each glacier has its own ponds and its own address" {
+  set_time_limit(120s)
+  tab = open_game()
+  expect tab.is_disabled("Previous glacier") and is_water(color(tab, sapphire))
+  tab.click("Next glacier")
+  expect not is_water(color(tab, sapphire)) and is_water(color(tab, (66.5, 41.5)))
+  expect tab.address() == "/?glacier=2"
+  tab.reload()
+  expect tab.is_visible("Glacier 2")
+}
+
+test "an address that names no glacier opens the first" {
+  set_time_limit(120s)
+  expect open_game("/?glacier={each("ice", "0", "9223372036854775807")}").is_visible("Glacier 1")
+}
+
+test "starting over asks first, and then leaves nothing of the old summer" {
+  set_time_limit(120s)
+  tab = open_game("/?glacier=1")
+  fresh = tab.screen()
+  draw(tab, [sapphire, (47.5, 6.5)])
+  tab.click("Start the thaw")
+  wait(2s)
+  tab.click("Start over")
+  tab.click("Keep it")
+  expect effort(tab) != "80 m" and color(tab, (42.5, 6.5)).a > 0
+  tab.click("Start over")
+  tab.click("Abandon it")
+  expect color(tab, (42.5, 6.5)).a == 0
+  expect tab.screen() == fresh
+}
+
+test "the page fits a phone" {
+  set_time_limit(120s)
+  tab = open_game()
+  tab.resize(360, 740)
+  expect not tab.overflows_horizontally(css("html"))
+}
