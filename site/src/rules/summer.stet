@@ -96,13 +96,18 @@ pub fn Summer.is_occupied(self, spot: Spot) -> Bool {
     or @glacier.shafts.any(shaft => shaft.spot == spot)
 }
 
-// Carries a line on from one square to another, stepping over whatever stands in the way.
+// Carries a line on from one square to another, stepping over whatever stands in the way. A bank
+// that clips a tent bends round it, since a gap there would let the water in unseen.
 pub fn Summer.work_along(edit self, tool: Tool, from: Spot, to: Spot) -> List<Outcome> {
   var outcomes = List<Outcome>()
   var last = from
   for spot in crew.line(tool, from, to) {
     behind = if @is_occupied(last) { none } else { some(last) }
     outcomes.push(@work(tool, spot, behind))
+    if tool == :snow and @stations.any(station => station.stands_on(spot)) {
+      for outside in grid.patch(spot) { outcomes.push(@work(:snow, outside, none)) }
+    }
+
     last = spot
   }
 

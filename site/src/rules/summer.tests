@@ -1,4 +1,4 @@
-import ./fixtures { at, valley }
+import ./fixtures { at, flat, valley }
 
 fn small_summer() -> Summer {
   var glacier = valley()
@@ -7,14 +7,29 @@ fn small_summer() -> Summer {
   Summer(Landscape { glacier, ponds, stations: [Station(:lab, at(8, 20))] })
 }
 
-test "a line steps over tents and shafts, and they cost nothing" {
+test "a groove steps over tents and shafts, and they cost nothing" {
   var summer = small_summer()
-  expect summer.work_along(:snow, at(5, 20), at(10, 20))
+  expect summer.work_along(:scrape, at(5, 20), at(10, 20))
     == [:done, :occupied, :occupied, :occupied, :done]
   expect summer.work(:snow, at(12, 10), none) == :occupied
   expect summer.crew.effort == 78
   expect summer.marks.map(mark => (mark.from, mark.to))
     == [(at(5, 20), at(6, 20)), (at(10, 20), at(10, 20))]
+}
+
+test "a careless ring that clips a tent's corners still keeps a flood out" {
+  var summer = Summer { ..small_summer(), glacier: flat() }
+  corners = [at(8, 17), at(11, 20), at(8, 23), at(5, 20), at(8, 17)]
+  for side in 0..4 {
+    _ = summer.work_along(:snow, corners[side], corners[side + 1])
+  }
+
+  for spot in 0..grid.spot_count {
+    if grid.steps_between(spot, at(8, 20)) > 4 { summer.glacier.melt(spot, 100) }
+  }
+
+  for _ in 0..60 { summer.advance() }
+  expect grid.patch(at(8, 20)).all(spot => summer.glacier.cells[spot].received == 0)
 }
 
 test "the crew gets its strength back at the thaw" {
