@@ -81,6 +81,8 @@ fn Glacier.pour(edit self, from: Spot, to: Spot, liters: Int) {
 
   // Water moves toward a lower surface, and never so much of it that the two would change places.
   proved require @cells[to].surface() + liters <= @cells[from].surface() - liters
+  claim @cells[from].carried == old @cells[from].carried + liters
+  claim @cells[to].water == old @cells[to].water + liters
 
   @cells[from].release(liters)
   @cells[to].receive(liters)
@@ -89,6 +91,11 @@ fn Glacier.pour(edit self, from: Spot, to: Spot, liters: Int) {
 // Lets the water run for a minute.
 pub fn Glacier.flow(edit self) {
   claim @melted == old @melted and identical(@shafts, old @shafts)
+
+  // However the moves add up, no water ends higher than some surface was before.
+  claim every spot in 0..spot_count {
+    any other in 0..spot_count { @cells[spot].surface() <= (old @cells)[other].surface() }
+  }
 
   // Running water never builds up a bed, and its work is never put down to the crew.
   claim every spot in 0..spot_count { is_only_worn(old @cells[spot], @cells[spot]) }
