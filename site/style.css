@@ -16,8 +16,11 @@
 
 html, body, main { background: var(--night); color: var(--snow); font-variant-numeric: tabular-nums; }
 
-button:not(.primary) { background: var(--line); }
-button:not(.primary):hover { filter: brightness(1.15); }
+dialog, .toast { background: var(--panel); }
+dialog p { color: var(--snow); }
+
+button:not(.primary, .danger) { background: var(--line); }
+button:not(.primary, .danger):hover { filter: brightness(1.15); }
 
 progress {
   appearance: none;

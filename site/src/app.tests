@@ -8,7 +8,7 @@ fn advises(tab: BrowserTab, words: Str) -> Bool { tab.has_text(css(".advice"), w
 test "the advice follows the player's first moves and mistakes" {
   set_time_limit(120s)
   tab = open_game()
-  expect advises(tab, "Drag from a pond to a dark shaft")
+  expect advises(tab, "drag from each pond to a dark shaft")
   draw(tab, [gullet])
   expect tab.is_visible("The crew can’t work on a shaft, or under the camp.")
     and effort(tab) == "80 m"
@@ -25,7 +25,7 @@ test "the night freezes the water, and the thaw rests the crew" {
   tab.press("f")
   tab.press("p")
   wait(9s)
-  expect tab.is_visible("Day 1, 01:30") and advises(tab, "frozen until 04:00")
+  expect tab.is_visible("Night 1, 01:30") and advises(tab, "frozen until 04:00")
   budget = tab.texts(css(".budget dd"))
   expect not is_water(color(tab, sapphire))
   expect tab.texts(css(".budget dd")) == budget and effort(tab) == "10 m"
@@ -45,4 +45,9 @@ test "keys choose a tool, and the help pauses the game" {
   wait(5s)
   tab.click("Back to the ice")
   expect tab.is_visible("Day 1, 04:30") and tab.is_visible("Resume")
+}
+
+test "random clicking breaks nothing" {
+  set_time_limit(5m)
+  open_game().run_random_steps(40)
 }

@@ -7,7 +7,7 @@ import ./rules/weather { Sky, minutes_per_day }
 pub view Calendar() {
   live today = weather.day_of(game.season.minute)
 
-  <p class="clock">"Day {@today + 1}, {weather.clock(game.season.minute)}"</p>
+  <p class="clock">{weather.date_and_time(game.season.minute)}</p>
   <div class="forecast">
     <small>"Each pond’s peak melt, in liters a minute"</small>
     <ol aria-label="Forecast">

@@ -21,7 +21,8 @@ pub var diary = Journal()
 pub var is_running = false
 pub var is_fast = false
 
-pub live is_under_way = (@season.minute > 0 or not @season.marks.is_empty()) and not @season.is_over()
+pub live is_under_way =
+  (@season.minute > 0 or not @season.marks.is_empty()) and not @season.is_over()
 
 pub fn is_glacier(choice: Int) -> Bool { 1 <= choice <= glacier_count }
 

@@ -6,6 +6,7 @@ with test_tabs
 const white = TestColor { r: 255, g: 255, b: 255, a: 255 }
 
 test "a drag scrapes a groove, and a click in a pond does nothing" {
+  set_time_limit(120s)
   tab = open_game()
   expect color(tab, (45.5, 3.5)).a == 0
   draw(tab, [(40.5, 3.5), (49.5, 3.5)])
@@ -15,6 +16,7 @@ test "a drag scrapes a groove, and a click in a pond does nothing" {
 }
 
 test "a bank costs nothing the second time, and can be scraped through" {
+  set_time_limit(120s)
   tab = open_game()
   tab.click("Pack snow")
   for _ in 0..2 { draw(tab, [(40.5, 3.5), (49.5, 3.5)]) }
@@ -25,12 +27,14 @@ test "a bank costs nothing the second time, and can be scraped through" {
 }
 
 test "a slow slanting drag costs no more than a quick one" {
+  set_time_limit(120s)
   tab = open_game()
   draw(tab, List.filled_by(25, step => (40.3 + F64(step) / 4.0, 3.6 + F64(step) / 4.0)))
   expect effort(tab) == "73 m"
 }
 
 test "a line ends when the pointer is let go or leaves the ice" {
+  set_time_limit(120s)
   tab = open_game()
   draw(tab, [(40.5, 3.5)])
   point(tab, (50.5, 3.5))
@@ -40,6 +44,7 @@ test "a line ends when the pointer is let go or leaves the ice" {
 }
 
 test "a second finger doesn't take over a line, and a canceled touch ends it" {
+  set_time_limit(120s)
   tab = open_game()
   (x, y) = pixels(tab, (40.5, 3.5))
   tab.finger_down(ice(), x, y)
@@ -54,6 +59,7 @@ test "a second finger doesn't take over a line, and a canceled touch ends it" {
 }
 
 test "the arrows move the cursor, and draw with Shift" {
+  set_time_limit(120s)
   tab = open_game()
   for _ in 0..10 { tab.press_in(ice(), "right") }
   expect effort(tab) == "80 m"

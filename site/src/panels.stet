@@ -79,11 +79,11 @@ view Notes() {
     <ol tabindex="0" aria-label="Field notes">
       for index, note in game.diary.notes.reversed() key index {
         <li>
-          <small>"Day {weather.day_of(note.minute) + 1}, {weather.clock(note.minute)} "</small>
+          <small>"{weather.date_and_time(note.minute)} "</small>
           <span>{note.news.sentence()}</span>
         </li>
       }
-      <li><small>"Day 1, 04:00 "</small><span>"The ponds are nearly full."</span></li>
+      <li><small>"{weather.date_and_time(0)} "</small><span>"The ponds are nearly full."</span></li>
     </ol>
   </section>
 }

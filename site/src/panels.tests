@@ -10,17 +10,22 @@ with test_tabs
 fn number(text: Str) -> Int { text.replace(",", "").to_int() else panic("not a number") }
 
 test "a groove to a shaft changes the forecast at once" {
+  set_time_limit(120s)
   tab = open_game()
   expect tab.texts(css(".shafts li small")) == ["", "", ""]
   draw(tab, [sapphire, gullet])
   expect tab.texts(css(".shafts li small")) == ["Sapphire", "", ""]
+  expect tab.texts(css(".camp li small"))
+    == ["below Teacup", "below 3 ponds", "", "", "below Kettle"]
 }
 
 test "the forecast gives each pond a sixth of seven eighths of the melt" {
+  set_time_limit(120s)
   expect open_game().texts(css(".forecast b")) == ["5", "5", "8", "4", "8", "12", "8"]
 }
 
 test "the clock runs 36 minutes a second, or four times that, and stops for a pause" {
+  set_time_limit(120s)
   tab = open_game()
   wait(2s)
   expect tab.is_visible("Day 1, 04:00")
@@ -56,4 +61,16 @@ test "two ponds overwhelm the Straw, and the water still adds up" {
   for pond in [at(73, 30), at(52, 49)] { _ = expected.work_along(:scrape, pond, at(54, 37)) }
   for _ in 0..720 { expected.advance() }
   expect drained == expected.glacier.drained()
+}
+
+test "a flooding station is flagged on the ice, in the list and in the advice" {
+  set_time_limit(5m)
+  tab = open_game()
+  draw(tab, [(64.5, 11.5), (53.5, 23.5)])
+  tab.click("Fast")
+  tab.click("Start the thaw")
+  wait(1s)
+  expect tab.texts(css(".camp .alarm span")) == ["Mess tent"]
+  expect tab.texts(css(".flooding b")) == tab.texts(css(".camp .alarm b"))
+  expect tab.has_text(css(".advice"), "The mess tent is flooding.")
 }

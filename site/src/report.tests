@@ -33,7 +33,7 @@ test "a summer ends with its figures, and a map of what was dug and what flowed"
   deepest = expected.glacier.cells.map(cell => cell.ice - cell.bed).max() else 0
 
   expect tab.texts(css(".camp li b")) == ["0%", "0%", "0%", "100%", "0%"]
-  expect tab.is_visible("The rivers won: 20%")
+  expect tab.is_visible("The rivers won: 20%") and tab.is_visible("Summer’s end")
   expect tab.texts(css(".field dd"))
     == ["1 of 5", "{scraped} m", "{carved} m²", "{deepest / 10} cm"]
   expect ink_at(tab, at(42, 12)) == TestColor { r: 0x17, g: 0x56, b: 0x9c, a: 255 }

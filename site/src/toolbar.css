@@ -15,3 +15,8 @@ button[aria-pressed="true"] { background: var(--snow); color: var(--night); }
 }
 
 .effort strong { color: var(--snow); }
+
+@media (max-width: 560px) {
+  .run { flex: 1; }
+  .effort { flex: 1 1 6.5rem; margin-inline: 0; font-size: 0.75rem; }
+}

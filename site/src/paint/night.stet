@@ -26,7 +26,8 @@ pub fn paint_darkness(pen: Pen, minute: Int, stations: [Station]) {
   dark = strength(minute, lead: 240)
   if dark == 0.0 { return }
 
-  // The light turns pink before it turns blue. It goes under the rivers, which leaves them gleaming.
+  // The light turns pink before it turns blue. It goes under the rivers, which leaves them
+  // gleaming.
   pen.global_composite_operation = :destination_over
   pen.fill_style = "rgb({255.0 - 235.0 * dark} {130.0 - 90.0 * dark} 100 / {0.62 * dark})"
   pen.fill_rect(0, 0, columns, rows)

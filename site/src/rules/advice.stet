@@ -6,7 +6,7 @@ import ./weather
 
 pub fn advice(summer: Summer, survey: Survey) -> Text {
   if summer.marks.is_empty() and summer.minute < weather.thawed_minutes {
-    return "Red dots show where each pond will spill. Drag from a pond to a dark shaft to give it a safer way."
+    return "Keep the camp dry for seven days. Red dots show where the ponds will spill, so drag from each pond to a dark shaft to scrape it a safer way."
   }
 
   if weather.is_frozen(summer.minute) {

@@ -31,7 +31,14 @@ pub fn melt_at(minute: Int) -> Int {
 }
 
 // The time of day, to the last ten minutes.
-pub fn clock(minute: Int) -> Text {
+fn clock(minute: Int) -> Text {
   hour = (minute / 60 + thaw_hour) % 24
   "{hour.zero_pad(2)}:{(minute % 60 / 10 * 10).zero_pad(2)}"
+}
+
+// The small hours belong to the day before, so they're called its night.
+pub fn date_and_time(minute: Int) -> Text {
+  if minute >= summer_minutes { return "Summer’s end" }
+  is_past_midnight = minute % minutes_per_day >= (24 - thaw_hour) * 60
+  "{if is_past_midnight { "Night" } else { "Day" }} {day_of(minute) + 1}, {clock(minute)}"
 }
