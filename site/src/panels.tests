@@ -49,6 +49,7 @@ test "two ponds overwhelm the Straw, and the water still adds up" {
   wait(5s)
   tab.click("Pause")
   expect tab.texts(css(".shafts li b")) == ["0 of 15", "7 of 7", "0 of 30"]
+  expect tab.texts(css(".tag.shaft")) == ["Gullet 0/15", "Straw 7/7", "Abyss 0/30"]
   expect tab.texts(css(".shaft.alarm")) == ["Straw 7/7"]
   expect tab.is_visible("The Straw is overwhelmed, and can take no more.")
   [melted, stored, drained] = tab.texts(css(".budget dd")).map(number) else panic("three figures")
