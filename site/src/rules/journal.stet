@@ -18,7 +18,7 @@ pub fn News.sentence(self) -> Text {
     :spilled(pond) => "{pond} has spilled, and is cutting a river."
     :captured(pond, by) => "{by}’s river has captured {pond}’s."
     :overwhelmed(shaft) => "The {shaft} is overwhelmed, and can take no more."
-    :flooded(station) => "Water has reached the {station}."
+    :flooded(station) => "The {station} is standing in water."
     :lost(station) => "The {station} has been washed away."
   }
 }

@@ -15,7 +15,7 @@ fn story(take summer: Summer, days: Int) -> List<Text> {
 test "each event is noted once, in order" {
   // The lab is at the foot of the valley, so the first melt from the open ice gathers there.
   expect story(valley_summer(99), 1) == [
-    "Water has reached the lab tent.",
+    "The lab tent is standing in water.",
     "Lower has spilled, and is cutting a river.",
     "Upper has spilled, and is cutting a river.",
     "Lower’s river has captured Upper’s.",
