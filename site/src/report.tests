@@ -1,4 +1,4 @@
-import test_tabs { BrowserTab, TestColor, css, role, wait }
+import test_tabs { BrowserTab, TestColor, TestFile, css, role, wait }
 import ./playing { draw, gullet, open_game, sapphire }
 import ./rules/fixtures { at }
 import ./rules/grid { Spot }
@@ -13,6 +13,18 @@ fn ink_at(tab: BrowserTab, spot: Spot) -> TestColor {
   meter = tab.bounding_box(map).width / 84.0
   place = streams.meander(spot)
   tab.color_at(map, (5.9 + 0.86 * place.x) * meter, (2.0 + 0.86 * place.y) * meter)
+}
+
+// Chromium encodes a picture in real time, which the page's clock skips. So this has to keep
+// asking, and each round gives it a millisecond or two.
+fn save_map_from(tab: BrowserTab) -> List<TestFile> {
+  tab.click("Save the map")
+  for _ in 0..20_000 {
+    if not tab.downloads().is_empty() { break }
+    wait(1s)
+  }
+
+  tab.downloads()
 }
 
 test "a summer ends with its figures, and a map of what was dug and what flowed" {
@@ -39,9 +51,7 @@ test "a summer ends with its figures, and a map of what was dug and what flowed"
   expect ink_at(tab, at(42, 12)) == TestColor { r: 0x17, g: 0x56, b: 0x9c, a: 255 }
   expect ink_at(tab, at(5, 2)) == TestColor { r: 0x9a, g: 0x88, b: 0xb5, a: 255 }
 
-  tab.click("Save the map")
-  wait(1s)
-  expect tab.downloads().map(file => file.name) == ["glacier-1.png"]
+  expect save_map_from(tab).map(file => file.name) == ["glacier-1.png"]
 
   tab.click("Play again")
   expect tab.is_visible("Start the thaw")
