@@ -10,8 +10,16 @@ import ./help { Help, Shortcut }
 import ./panels { Panels }
 import ./report { Report }
 import ./rules/advice { advice }
+import ./rules/glacier { Glacier }
+import ./rules/summer { Summer }
 import ./stage { Stage }
 import ./toolbar { Toolbar }
+
+// No handler or task can get round the methods whose claims cover the water and the crew.
+claim never uses Glacier.flow except [Summer.advance]
+claim never uses Glacier.drain except [Summer.advance]
+claim never uses Glacier.scrape_to except [Summer.work]
+claim never uses Glacier.pack_to except [Summer.work]
 
 var shows_help = false
 

@@ -1,6 +1,7 @@
 // The ice and its water. No other file can move a liter, so the claims here cover the whole game.
 import ./cell { Cell, liters_per_millimeter }
 import ./grid { Spot, spot_count }
+import ./laws { is_same_ice, is_unworked, is_water_still, is_within_capacity }
 import ./shaft { Shaft }
 
 pub type Glacier {
@@ -11,6 +12,11 @@ pub type Glacier {
   claim @cells.size == spot_count
   // Melt equals water stored plus water drained.
   claim @melted == @cells.sum(cell => cell.water) + @shafts.sum(shaft => shaft.swallowed)
+  // These say which methods may change what, so they also bind any that's added later.
+  claim every method { is_same_ice(old self, self) }
+  claim every method except [scrape_to, pack_to] { is_unworked(old self, self) }
+  claim every method except [melt, pour, flow, drain] { is_water_still(old self, self) }
+  claim every method except [open_shaft, drain] { identical(@shafts, old @shafts) }
 
 pub fn Glacier.new(heights: [Int]) -> Glacier {
   require heights.size == spot_count
@@ -44,7 +50,6 @@ pub fn Glacier.open_shaft(edit self, name: Str, spot: Spot, capacity: Size) {
 
 pub fn Glacier.melt(edit self, spot: Spot, liters: Size) {
   claim @melted == old @melted + liters
-  claim identical(@shafts, old @shafts)
 
   @cells[spot].receive(liters)
   @melted += liters
@@ -90,7 +95,7 @@ fn Glacier.pour(edit self, from: Spot, to: Spot, liters: Int) {
 
 // Lets the water run for a minute.
 pub fn Glacier.flow(edit self) {
-  claim @melted == old @melted and identical(@shafts, old @shafts)
+  claim @melted == old @melted
 
   // However the moves add up, no water ends higher than some surface was before.
   claim every spot in 0..spot_count {
@@ -122,19 +127,11 @@ spec fn is_only_worn(before: Cell, after: Cell) -> Bool {
 // Lets each shaft swallow for a minute.
 pub fn Glacier.drain(edit self) {
   claim @melted == old @melted
-  claim is_within_capacity(old @shafts, @shafts)
+  claim is_within_capacity(old @shafts, @shafts, 1)
 
   for index in 0..@shafts.size {
     spot = @shafts[index].spot
     liters = @shafts[index].swallow(@cells[spot].water)
     @cells[spot].release(liters)
-  }
-}
-
-// Whether each shaft has kept its capacity, and has swallowed no more than that in between.
-pub spec fn is_within_capacity(before: [Shaft], after: [Shaft]) -> Bool {
-  after.size == before.size and every index in 0..before.size {
-    after[index].capacity == before[index].capacity
-      and 0 <= after[index].swallowed - before[index].swallowed <= before[index].capacity
   }
 }

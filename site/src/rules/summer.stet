@@ -2,9 +2,10 @@
 import ./camp { Station }
 import ./course { Course }
 import ./crew { Crew, Tool }
-import ./glacier { Glacier, is_within_capacity }
+import ./glacier { Glacier }
 import ./grid { Spot }
 import ./landscape { Landscape, Pond }
+import ./laws { is_same_ice, is_unworked, is_water_still, is_within_capacity }
 import ./weather
 
 // A meter of the crew's work, which is kept for the maps.
@@ -20,6 +21,25 @@ pub type Summer {
   pub readonly marks: List<Mark> = [],
   pub readonly minute: Int = 0,
 }
+  // The page can change a summer only through its methods, and these bind any that's added later.
+  claim every method {
+    is_same_ice(old @glacier, @glacier) and identical(@ponds, old @ponds)
+  }
+  // A shaft keeps to its capacity for as long as the clock has run.
+  claim every method {
+    is_within_capacity(old @glacier.shafts, @glacier.shafts, @minute - old @minute)
+  }
+  // Only the player's orders scrape or pack the ice. A passing minute does none of that work.
+  claim every method except [work, work_along] {
+    is_unworked(old @glacier, @glacier) and identical(@marks, old @marks)
+  }
+  // Only a passing minute moves water. The crew's work leaves it, the shafts and the camp alone.
+  claim every method except [advance] {
+    is_water_still(old @glacier, @glacier)
+      and identical(@glacier.shafts, old @glacier.shafts)
+      and identical(@stations, old @stations)
+      and @minute == old @minute
+  }
 
 pub fn Summer.new(take landscape: Landscape) -> Summer {
   Landscape { glacier, ponds, stations } = take landscape
@@ -39,7 +59,6 @@ pub fn Summer.course_from(self, spot: Spot) -> Course {
 
 // Lets a minute pass.
 pub fn Summer.advance(edit self) {
-  claim is_within_capacity(old @glacier.shafts, @glacier.shafts)
   claim if weather.is_frozen(old @minute) {
     identical(@glacier, old @glacier) and identical(@stations, old @stations)
   }
@@ -65,6 +84,7 @@ const scatter_stride = 1787
 // which take turns, and the eighth melts out on the ice.
 fn spread_melt(edit glacier: Glacier, ponds: [Pond], stations: [Station], liters: Int) {
   claim identical(glacier.shafts, old glacier.shafts)
+  claim is_same_ice(old glacier, glacier) and is_unworked(old glacier, glacier)
 
   for _ in 0..liters {
     turn = glacier.melted / 8
