@@ -1,7 +1,10 @@
 // The ice and its water. No other file can move a liter, so the claims here cover the whole game.
 import ./cell { Cell, liters_per_millimeter }
 import ./grid { Spot, spot_count }
-import ./laws { is_same_ice, is_unworked, is_water_still, is_within_capacity }
+import ./laws {
+  capacity_at, has_drained, has_melted, has_passed, swallowed_at, is_same_ice, is_unworked,
+  is_water_still, is_within_capacity,
+}
 import ./shaft { Shaft }
 
 pub type Glacier {
@@ -49,7 +52,8 @@ pub fn Glacier.open_shaft(edit self, name: Str, spot: Spot, capacity: Size) {
 }
 
 pub fn Glacier.melt(edit self, spot: Spot, liters: Size) {
-  claim @melted == old @melted + liters
+  claim has_melted(old self, self, liters)
+  claim @cells[spot].water == old @cells[spot].water + liters
 
   @cells[spot].receive(liters)
   @melted += liters
@@ -128,8 +132,15 @@ spec fn is_only_worn(before: Cell, after: Cell) -> Bool {
 pub fn Glacier.drain(edit self) {
   claim @melted == old @melted
   claim is_within_capacity(old @shafts, @shafts, 1)
+  claim has_drained(old self, self)
 
   for index in 0..@shafts.size {
+    invariant every at in 0..spot_count {
+      taken = min((old @cells)[at].water, capacity_at(at, (old @shafts)[..index]))
+      has_passed((old @cells)[at], @cells[at], 0, taken)
+        and swallowed_at(at, @shafts) == swallowed_at(at, old @shafts) + taken
+    }
+
     spot = @shafts[index].spot
     liters = @shafts[index].swallow(@cells[spot].water)
     @cells[spot].release(liters)

@@ -53,6 +53,20 @@ test "what a shaft can't swallow stays on the ice" {
   expect (glacier.stored(), glacier.drained()) == (120, 80)
 }
 
+test "each shaft drains its own square, and only what it swallows melts the bed" {
+  var glacier = flat()
+  glacier.open_shaft("Full", at(3, 3), 120)
+  glacier.open_shaft("Hungry", at(9, 3), 120)
+  glacier.open_shaft("Dry", at(15, 3), 120)
+  wet = [at(0, 0), at(3, 3), at(9, 3)]
+  for (spot, liters) in [(wet[0], 500), (wet[1], 500), (wet[2], 99)] { glacier.melt(spot, liters) }
+  glacier.drain()
+  expect glacier.shafts.map(shaft => shaft.swallowed) == [120, 99, 0]
+  expect wet.map(spot => (glacier.cells[spot].water, glacier.cells[spot].bed))
+    == [(500, 1000), (380, 998), (0, 999)]
+  expect glacier.cells.sum(cell => cell.carried) == 219
+}
+
 test "a busy stream cuts down until it captures its neighbor" {
   // Two grooves run side by side, along rows 10 and 11.
   var glacier = shaped((column, row) => -100 * column + (if row is 10..=11 { 0 } else { 900 }))

@@ -1,5 +1,6 @@
 // The words that the claims are written in. Each compares the ice before and after some change.
 // They read fields, and call none of the game's code, so that a slip there can't change them too.
+import ./cell { Cell }
 import ./glacier { Glacier }
 import ./grid { spot_count }
 import ./shaft { Shaft }
@@ -34,4 +35,38 @@ pub spec fn is_within_capacity(before: [Shaft], after: [Shaft], minutes: Int) ->
       and after[index].capacity == before[index].capacity
       and 0 <= after[index].swallowed - before[index].swallowed <= before[index].capacity * minutes
   }
+}
+
+// Whether just so many liters have come to a square, and just so many have run out of it. By a
+// Cell's own claims, that also settles its water and how far its bed has melted.
+pub spec fn has_passed(before: Cell, after: Cell, arrived: Int, left: Int) -> Bool {
+  after.received == before.received + arrived and after.carried == before.carried + left
+}
+
+// Whether so many liters have melted, and have stayed where they did.
+pub spec fn has_melted(before: Glacier, after: Glacier, liters: Int) -> Bool {
+  after.melted == before.melted + liters
+    and identical(after.shafts, before.shafts)
+    and every spot in 0..spot_count {
+      after.cells[spot].water >= before.cells[spot].water
+        and after.cells[spot].carried == before.cells[spot].carried
+    }
+}
+
+// Whether each square has lost just what its shaft swallowed, which is all of its water or else a
+// minute's capacity. Nothing stops two shafts from sharing a square, so these are sums.
+pub spec fn has_drained(before: Glacier, after: Glacier) -> Bool {
+  every spot in 0..spot_count {
+    liters = min(before.cells[spot].water, capacity_at(spot, before.shafts))
+    has_passed(before.cells[spot], after.cells[spot], 0, liters)
+      and swallowed_at(spot, after.shafts) == swallowed_at(spot, before.shafts) + liters
+  }
+}
+
+pub spec fn capacity_at(spot: Int, shafts: [Shaft]) -> Int {
+  shafts.sum(shaft => if shaft.spot == spot { shaft.capacity } else { 0 })
+}
+
+pub spec fn swallowed_at(spot: Int, shafts: [Shaft]) -> Int {
+  shafts.sum(shaft => if shaft.spot == spot { shaft.swallowed } else { 0 })
 }

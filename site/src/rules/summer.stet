@@ -5,7 +5,7 @@ import ./crew { Crew, Tool }
 import ./glacier { Glacier }
 import ./grid { Spot }
 import ./landscape { Landscape, Pond }
-import ./laws { is_same_ice, is_unworked, is_water_still, is_within_capacity }
+import ./laws { has_melted, is_same_ice, is_unworked, is_water_still, is_within_capacity }
 import ./weather
 
 // A meter of the crew's work, which is kept for the maps.
@@ -83,7 +83,7 @@ const scatter_stride = 1787
 // Blue water takes in more sun than white ice does. So seven liters in eight melt in the ponds,
 // which take turns, and the eighth melts out on the ice.
 fn spread_melt(edit glacier: Glacier, ponds: [Pond], stations: [Station], liters: Int) {
-  claim identical(glacier.shafts, old glacier.shafts)
+  claim has_melted(old glacier, glacier, max(liters, 0))
   claim is_same_ice(old glacier, glacier) and is_unworked(old glacier, glacier)
 
   for _ in 0..liters {
