@@ -2,8 +2,9 @@
 import ./cell { Cell, liters_per_millimeter }
 import ./grid { Spot, spot_count }
 import ./laws {
-  capacity_at, has_drained, has_melted, has_passed, swallowed_at, is_same_ice, is_unworked,
-  is_water_still, is_within_capacity,
+  Flow, Pour, are_neighbors, fall, has_flowed, is_made_of, is_pour, capacity_at, has_drained,
+  has_melted, has_passed, swallowed_at, is_same_ice, is_unworked, is_water_still,
+  is_within_capacity,
 }
 import ./shaft { Shaft }
 
@@ -66,7 +67,7 @@ pub fn Glacier.pack_to(edit self, spot: Spot, level: Int) { @cells[spot].pack_to
 
 // The neighbor to which the water's surface falls most steeply, if it falls at all.
 pub fn Glacier.downhill(self, from: Spot) -> Spot? {
-  claim if result is some(to) { @cells[to].surface() < @cells[from].surface() }
+  claim if result is some(to) { are_neighbors(from, to) and fall(self, from, to) > 0 }
 
   surface = @cells[from].surface()
   (column, row) = (grid.column_of(from), grid.row_of(from))
@@ -90,6 +91,8 @@ fn Glacier.pour(edit self, from: Spot, to: Spot, liters: Int) {
 
   // Water moves toward a lower surface, and never so much of it that the two would change places.
   proved require @cells[to].surface() + liters <= @cells[from].surface() - liters
+  proved require are_neighbors(from, to)
+  claim is_pour(old self, self, from, to)
   claim @cells[from].carried == old @cells[from].carried + liters
   claim @cells[to].water == old @cells[to].water + liters
 
@@ -100,6 +103,7 @@ fn Glacier.pour(edit self, from: Spot, to: Spot, liters: Int) {
 // Lets the water run for a minute.
 pub fn Glacier.flow(edit self) {
   claim @melted == old @melted
+  claim has_flowed(old self, self)
 
   // However the moves add up, no water ends higher than some surface was before.
   claim every spot in 0..spot_count {
@@ -112,12 +116,18 @@ pub fn Glacier.flow(edit self) {
   // Only water that was there at the start may leave a square. Otherwise it would cross the whole
   // map at once in the direction of this loop.
   at_start = @cells.map(cell => cell.water)
+  spec var flow = Flow { pours: [] }
   for from in 0..spot_count {
+    invariant is_made_of(old self, self, flow.pours)
+
     if at_start[from] == 0 { continue }
     to = @downhill(from) else continue
     drop = @cells[from].surface() - @cells[to].surface()
     liters = min(min(at_start[from], @cells[from].water), drop / 2)
-    if liters > 0 { @pour(from, to, liters) }
+    if liters > 0 {
+      spec flow = Flow { pours: flow.pours + [Pour { from, to, before: self }] }
+      @pour(from, to, liters)
+    }
   }
 }
 

@@ -2,7 +2,7 @@
 // They read fields, and call none of the game's code, so that a slip there can't change them too.
 import ./cell { Cell }
 import ./glacier { Glacier }
-import ./grid { spot_count }
+import ./grid { Spot, columns, spot_count }
 import ./shaft { Shaft }
 
 // Whether nothing has been scraped or packed.
@@ -69,4 +69,48 @@ pub spec fn capacity_at(spot: Int, shafts: [Shaft]) -> Int {
 
 pub spec fn swallowed_at(spot: Int, shafts: [Shaft]) -> Int {
   shafts.sum(shaft => if shaft.spot == spot { shaft.swallowed } else { 0 })
+}
+
+// Whether two squares share a side or a corner. The map doesn't wrap round at its edges.
+pub spec fn are_neighbors(a: Int, b: Int) -> Bool {
+  a != b and -1 <= a % columns - b % columns <= 1 and -1 <= a / columns - b / columns <= 1
+}
+
+// How far the water's surface falls from one square to another.
+pub spec fn fall(glacier: Glacier, from: Spot, to: Spot) -> Int {
+  (high, low) = (glacier.cells[from], glacier.cells[to])
+  (high.bed + high.water) - (low.bed + low.water)
+}
+
+// Whether some water has gone from a square to a neighbor with a lower surface, and no other water
+// has moved. It's at most half the difference, or the two surfaces would change places.
+pub spec fn is_pour(before: Glacier, after: Glacier, from: Spot, to: Spot) -> Bool {
+  liters = after.cells[from].carried - before.cells[from].carried
+  are_neighbors(from, to)
+    and 0 < 2 * liters <= fall(before, from, to)
+    and is_same_ice(before, after)
+    and is_unworked(before, after)
+    and every spot in 0..spot_count {
+      has_passed(
+        before.cells[spot],
+        after.cells[spot],
+        if spot == to { liters } else { 0 },
+        if spot == from { liters } else { 0 },
+      )
+    }
+}
+
+pub spec data Pour { from: Spot, to: Spot, before: Glacier }
+pub spec data Flow { pours: List<Pour> }
+
+// Whether these pours, one after another, account for the whole of a change.
+pub spec fn is_made_of(before: Glacier, after: Glacier, pours: [Pour]) -> Bool {
+  last = pours.last() else return identical(after, before)
+  is_made_of(before, last.before, pours[..pours.size - 1])
+    and is_pour(last.before, after, last.from, last.to)
+}
+
+// Whether nothing has happened but pours.
+pub spec fn has_flowed(before: Glacier, after: Glacier) -> Bool {
+  any flow: Flow { is_made_of(before, after, flow.pours) }
 }
