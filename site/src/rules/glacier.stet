@@ -2,9 +2,9 @@
 import ./cell { Cell, liters_per_millimeter }
 import ./grid { Spot, spot_count }
 import ./laws {
-  Flow, Pour, are_neighbors, fall, has_flowed, is_made_of, is_pour, capacity_at, has_drained,
-  has_melted, has_passed, swallowed_at, is_same_ice, is_unworked, is_water_still,
-  is_within_capacity,
+  Flow, Pour, are_neighbors, fall, has_flowed, is_made_of, is_pour, slope, is_at_rest,
+  is_below_source, capacity_at, has_drained, has_melted, has_passed, swallowed_at, is_same_ice,
+  is_unworked, is_water_still, is_within_capacity,
 }
 import ./shaft { Shaft }
 
@@ -68,6 +68,11 @@ pub fn Glacier.pack_to(edit self, spot: Spot, level: Int) { @cells[spot].pack_to
 // The neighbor to which the water's surface falls most steeply, if it falls at all.
 pub fn Glacier.downhill(self, from: Spot) -> Spot? {
   claim if result is some(to) { are_neighbors(from, to) and fall(self, from, to) > 0 }
+  claim every other in 0..spot_count {
+    if are_neighbors(from, other) {
+      slope(self, from, other) <= (if result is some(to) { slope(self, from, to) } else { 0 })
+    }
+  }
 
   surface = @cells[from].surface()
   (column, row) = (grid.column_of(from), grid.row_of(from))
@@ -105,10 +110,16 @@ pub fn Glacier.flow(edit self) {
   claim @melted == old @melted
   claim has_flowed(old self, self)
 
-  // However the moves add up, no water ends higher than some surface was before.
+  // Level water lies still and cuts nothing, but if any can run downhill, some does.
+  claim identical(self, old self) == every spot in 0..spot_count { is_at_rest(old self, spot) }
+
+  // No square passes on more than it held at the start, so a dry bed is never cut.
   claim every spot in 0..spot_count {
-    any other in 0..spot_count { @cells[spot].surface() <= (old @cells)[other].surface() }
+    0 <= @cells[spot].carried - old @cells[spot].carried <= old @cells[spot].water
   }
+
+  // However the pours add up, water never climbs.
+  claim every spot in 0..spot_count { is_below_source(old self, self, spot) }
 
   // Running water never builds up a bed, and its work is never put down to the crew.
   claim every spot in 0..spot_count { is_only_worn(old @cells[spot], @cells[spot]) }
@@ -119,6 +130,19 @@ pub fn Glacier.flow(edit self) {
   spec var flow = Flow { pours: [] }
   for from in 0..spot_count {
     invariant is_made_of(old self, self, flow.pours)
+    invariant every spot in 0..spot_count { is_below_source(old self, self, spot) }
+    invariant every spot in 0..spot_count {
+      0
+        <= @cells[spot].carried - (old @cells)[spot].carried
+        <= (if spot < from { at_start[spot] } else { 0 })
+    }
+
+    invariant if flow.pours.is_empty() {
+      identical(self, old self) and every spot in 0..from { is_at_rest(old self, spot) }
+    } else {
+      first = flow.pours[0].from
+      not is_at_rest(old self, first) and @cells[first].carried > (old @cells)[first].carried
+    }
 
     if at_start[from] == 0 { continue }
     to = @downhill(from) else continue

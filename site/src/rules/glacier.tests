@@ -41,6 +41,23 @@ test "still water cuts nothing" {
   expect glacier.cells[at(5, 5)].bed == 500
 }
 
+test "a liter stays put across a drop of 1 mm, and crosses one of 2 mm" {
+  (held, moved) = each((1, 0), (2, 1), (3, 1), (9, 4))
+  var glacier = shaped((column, row) => if row == 5 and column is 5..=6 { 0 } else { 1000 })
+  glacier.melt(at(6, 5), held)
+  glacier.flow()
+  expect glacier.cells[at(5, 5)..at(7, 5)].map(cell => cell.water) == [moved, held - moved]
+}
+
+test "water doesn't run off one edge of the map and onto the other" {
+  (high, low) = each((0, 83), (83, 0))
+  var glacier =
+    shaped((column, _) => if column == low { 0 } else if column == high { 500 } else { 1000 })
+  glacier.melt(at(high, 5), 100)
+  for _ in 0..10 { glacier.flow() }
+  expect List.filled_by(grid.rows, row => glacier.cells[at(high, row)].water).sum() == 100
+}
+
 test "what a shaft can't swallow stays on the ice" {
   var glacier = valley()
   glacier.open_shaft("Well", at(8, 10), 4)

@@ -76,10 +76,13 @@ pub spec fn are_neighbors(a: Int, b: Int) -> Bool {
   a != b and -1 <= a % columns - b % columns <= 1 and -1 <= a / columns - b / columns <= 1
 }
 
+spec fn surface(glacier: Glacier, spot: Spot) -> Int {
+  glacier.cells[spot].bed + glacier.cells[spot].water
+}
+
 // How far the water's surface falls from one square to another.
 pub spec fn fall(glacier: Glacier, from: Spot, to: Spot) -> Int {
-  (high, low) = (glacier.cells[from], glacier.cells[to])
-  (high.bed + high.water) - (low.bed + low.water)
+  surface(glacier, from) - surface(glacier, to)
 }
 
 // Whether some water has gone from a square to a neighbor with a lower surface, and no other water
@@ -113,4 +116,25 @@ pub spec fn is_made_of(before: Glacier, after: Glacier, pours: [Pour]) -> Bool {
 // Whether nothing has happened but pours.
 pub spec fn has_flowed(before: Glacier, after: Glacier) -> Bool {
   any flow: Flow { is_made_of(before, after, flow.pours) }
+}
+
+// A fall as it's compared with others, since a corner is 10/7 as far away as a side.
+pub spec fn slope(glacier: Glacier, from: Spot, to: Spot) -> Int {
+  is_side = from % columns == to % columns or from / columns == to / columns
+  if is_side { 10 * fall(glacier, from, to) } else { 7 * fall(glacier, from, to) }
+}
+
+// Whether a square is dry, or has no neighbor that's low enough to take a whole liter.
+pub spec fn is_at_rest(glacier: Glacier, from: Spot) -> Bool {
+  glacier.cells[from].water == 0 or every to in 0..spot_count {
+    if are_neighbors(from, to) { fall(glacier, from, to) <= 1 }
+  }
+}
+
+// Whether a square's surface, if it has risen, is still below where some water stood before. Dry
+// ice doesn't count, since the rim of the basin is far above any water.
+pub spec fn is_below_source(before: Glacier, after: Glacier, spot: Spot) -> Bool {
+  surface(after, spot) <= surface(before, spot) or any source in 0..spot_count {
+    before.cells[source].water > 0 and surface(after, spot) < surface(before, source)
+  }
 }
