@@ -4,7 +4,7 @@ import ./grid { Spot, spot_count }
 import ./laws {
   Flow, Pour, are_neighbors, fall, has_flowed, is_made_of, is_pour, slope, is_at_rest,
   is_below_source, capacity_at, has_drained, has_melted, has_passed, swallowed_at, is_same_ice,
-  is_unworked, is_water_still, is_within_capacity,
+  is_unworked, is_water_still,
 }
 import ./shaft { Shaft }
 
@@ -165,7 +165,6 @@ spec fn is_only_worn(before: Cell, after: Cell) -> Bool {
 // Lets each shaft swallow for a minute.
 pub fn Glacier.drain(edit self) {
   claim @melted == old @melted
-  claim is_within_capacity(old @shafts, @shafts, 1)
   claim has_drained(old self, self)
 
   for index in 0..@shafts.size {

@@ -5,9 +5,9 @@ import ./glacier { Glacier }
 import ./grid { Spot, columns, spot_count }
 import ./shaft { Shaft }
 
-// Whether nothing has been scraped or packed.
+// Whether nothing but running water can have changed a bed.
 pub spec fn is_unworked(before: Glacier, after: Glacier) -> Bool {
-  every spot in 0..spot_count {
+  is_same_ice(before, after) and every spot in 0..spot_count {
     after.cells[spot].scraped == before.cells[spot].scraped
       and after.cells[spot].packed == before.cells[spot].packed
   }
@@ -47,6 +47,7 @@ pub spec fn has_passed(before: Cell, after: Cell, arrived: Int, left: Int) -> Bo
 pub spec fn has_melted(before: Glacier, after: Glacier, liters: Int) -> Bool {
   after.melted == before.melted + liters
     and identical(after.shafts, before.shafts)
+    and is_unworked(before, after)
     and every spot in 0..spot_count {
       after.cells[spot].water >= before.cells[spot].water
         and after.cells[spot].carried == before.cells[spot].carried
@@ -56,11 +57,13 @@ pub spec fn has_melted(before: Glacier, after: Glacier, liters: Int) -> Bool {
 // Whether each square has lost just what its shaft swallowed, which is all of its water or else a
 // minute's capacity. Nothing stops two shafts from sharing a square, so these are sums.
 pub spec fn has_drained(before: Glacier, after: Glacier) -> Bool {
-  every spot in 0..spot_count {
-    liters = min(before.cells[spot].water, capacity_at(spot, before.shafts))
-    has_passed(before.cells[spot], after.cells[spot], 0, liters)
-      and swallowed_at(spot, after.shafts) == swallowed_at(spot, before.shafts) + liters
-  }
+  is_unworked(before, after)
+    and is_within_capacity(before.shafts, after.shafts, 1)
+    and every spot in 0..spot_count {
+      liters = min(before.cells[spot].water, capacity_at(spot, before.shafts))
+      has_passed(before.cells[spot], after.cells[spot], 0, liters)
+        and swallowed_at(spot, after.shafts) == swallowed_at(spot, before.shafts) + liters
+    }
 }
 
 pub spec fn capacity_at(spot: Int, shafts: [Shaft]) -> Int {
@@ -91,7 +94,7 @@ pub spec fn is_pour(before: Glacier, after: Glacier, from: Spot, to: Spot) -> Bo
   liters = after.cells[from].carried - before.cells[from].carried
   are_neighbors(from, to)
     and 0 < 2 * liters <= fall(before, from, to)
-    and is_same_ice(before, after)
+    and identical(after.shafts, before.shafts)
     and is_unworked(before, after)
     and every spot in 0..spot_count {
       has_passed(
@@ -136,5 +139,16 @@ pub spec fn is_at_rest(glacier: Glacier, from: Spot) -> Bool {
 pub spec fn is_below_source(before: Glacier, after: Glacier, spot: Spot) -> Bool {
   surface(after, spot) <= surface(before, spot) or any source in 0..spot_count {
     before.cells[source].water > 0 and surface(after, spot) < surface(before, source)
+  }
+}
+
+// Whether a thawed minute has done three things and no more: melt, flow and drain.
+pub spec fn has_thawed(before: Glacier, after: Glacier, liters: Int) -> Bool {
+  any melted: Glacier {
+    any flowed: Glacier {
+      has_melted(before, melted, liters)
+        and has_flowed(melted, flowed)
+        and has_drained(flowed, after)
+    }
   }
 }

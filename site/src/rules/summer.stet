@@ -5,7 +5,9 @@ import ./crew { Crew, Tool }
 import ./glacier { Glacier }
 import ./grid { Spot }
 import ./landscape { Landscape, Pond }
-import ./laws { has_melted, is_same_ice, is_unworked, is_water_still, is_within_capacity }
+import ./laws {
+  has_melted, has_thawed, is_same_ice, is_unworked, is_water_still, is_within_capacity,
+}
 import ./weather
 
 // A meter of the crew's work, which is kept for the maps.
@@ -21,6 +23,7 @@ pub type Summer {
   pub readonly marks: List<Mark> = [],
   pub readonly minute: Int = 0,
 }
+  claim 0 <= @minute <= weather.summer_minutes
   // The page can change a summer only through its methods, and these bind any that's added later.
   claim every method {
     is_same_ice(old @glacier, @glacier) and identical(@ponds, old @ponds)
@@ -63,6 +66,10 @@ pub fn Summer.advance(edit self) {
     identical(@glacier, old @glacier) and identical(@stations, old @stations)
   }
 
+  claim if not old @is_over() and not weather.is_frozen(old @minute) {
+    has_thawed(old @glacier, @glacier, weather.melt_at(old @minute))
+  }
+
   claim if old @is_over() { identical(self, old self) } else { @minute == old @minute + 1 }
 
   if @is_over() { return }
@@ -84,7 +91,6 @@ const scatter_stride = 1787
 // which take turns, and the eighth melts out on the ice.
 fn spread_melt(edit glacier: Glacier, ponds: [Pond], stations: [Station], liters: Int) {
   claim has_melted(old glacier, glacier, max(liters, 0))
-  claim is_same_ice(old glacier, glacier) and is_unworked(old glacier, glacier)
 
   for _ in 0..liters {
     turn = glacier.melted / 8

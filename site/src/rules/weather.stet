@@ -20,7 +20,11 @@ pub const summer_minutes = forecast.size * minutes_per_day
 // The first day is day 0. The moment when the summer ends still belongs to its last day.
 pub fn day_of(minute: Int) -> Int { min(minute / minutes_per_day, forecast.size - 1) }
 
-pub fn is_frozen(minute: Int) -> Bool { minute % minutes_per_day >= thawed_minutes }
+pub fn is_frozen(minute: Int) -> Bool {
+  claim if minute >= 0 { result == (1 <= (minute / 60 + 4) % 24 < 4) }  // From 01:00 to 04:00.
+
+  minute % minutes_per_day >= thawed_minutes
+}
 
 // The melt rises and falls in an arch between the thaw and the frost.
 pub fn melt_at(minute: Int) -> Int {
