@@ -1,6 +1,8 @@
 // What the crew can do to the ice, and how much of it they can do in a day.
+import ./cell { Cell }
 import ./glacier { Glacier }
 import ./grid { Spot }
+import ./laws { is_confined_to }
 
 pub type Tool = scrape | snow
 
@@ -26,6 +28,12 @@ pub fn Crew.rest(edit self) { @effort = min(@effort + daily_effort, most_effort)
 pub fn Crew.work(edit self, edit glacier: Glacier, tool: Tool, spot: Spot, behind: Spot?) -> Bool {
   claim @effort == old @effort - (if result { 1 } else { 0 })
   claim result or identical(glacier, old glacier)
+  claim is_confined_to(spot, old glacier, glacier)
+  claim if result {
+    is_worked_with(tool, old glacier.cells[spot], glacier.cells[spot])
+  }
+
+  claim if old @effort > 0 and needs(tool, old glacier.cells[spot]) { result }
 
   if @effort == 0 { return false }
   match tool {
@@ -44,6 +52,22 @@ pub fn Crew.work(edit self, edit glacier: Glacier, tool: Tool, spot: Spot, behin
 
   @effort -= 1
   true
+}
+
+// A scrape only lowers a bed, by up to 26 cm. Snow only raises one, to 15 cm above the old ice.
+pub spec fn is_worked_with(tool: Tool, before: Cell, after: Cell) -> Bool {
+  match tool {
+    :scrape => 0 < before.bed - after.bed <= 260 and after.packed == before.packed
+    :snow => before.bed < after.bed == before.ice + 150 and after.scraped == before.scraped
+  }
+}
+
+// Where a tool is sure to make a difference. A groove may also be graded through deeper water.
+pub spec fn needs(tool: Tool, cell: Cell) -> Bool {
+  match tool {
+    :scrape => cell.water < 70
+    :snow => cell.bed < cell.ice + 150
+  }
 }
 
 // A groove is graded to keep falling along the line, as far as a scraper can reach. It's measured

@@ -152,3 +152,10 @@ pub spec fn has_thawed(before: Glacier, after: Glacier, liters: Int) -> Bool {
     }
   }
 }
+
+// Whether every square but one is just as it was.
+pub spec fn is_confined_to(spot: Spot, before: Glacier, after: Glacier) -> Bool {
+  every other in 0..spot_count {
+    other == spot or identical(after.cells[other], before.cells[other])
+  }
+}

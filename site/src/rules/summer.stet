@@ -1,12 +1,13 @@
 // One game: a glacier and its camp, from the first thaw to the last frost.
 import ./camp { Station }
 import ./course { Course }
-import ./crew { Crew, Tool }
+import ./crew { Crew, Tool, is_worked_with, needs }
 import ./glacier { Glacier }
 import ./grid { Spot }
 import ./landscape { Landscape, Pond }
 import ./laws {
-  has_melted, has_thawed, is_same_ice, is_unworked, is_water_still, is_within_capacity,
+  has_melted, is_confined_to, has_thawed, is_same_ice, is_unworked, is_water_still,
+  is_within_capacity,
 }
 import ./weather
 
@@ -24,6 +25,8 @@ pub type Summer {
   pub readonly minute: Int = 0,
 }
   claim 0 <= @minute <= weather.summer_minutes
+  // The crew never does more than the 80 m that it began with, and 40 m for each night's rest.
+  claim @marks.size + @crew.effort <= 80 + 40 * (@minute / weather.minutes_per_day)
   // The page can change a summer only through its methods, and these bind any that's added later.
   claim every method {
     is_same_ice(old @glacier, @glacier) and identical(@ponds, old @ponds)
@@ -42,6 +45,12 @@ pub type Summer {
       and identical(@glacier.shafts, old @glacier.shafts)
       and identical(@stations, old @stations)
       and @minute == old @minute
+  }
+  // The crew never works on a shaft, or under the camp.
+  claim every method except [advance] {
+    every spot in 0..grid.spot_count {
+      if (old self).is_occupied(spot) { identical(@glacier.cells[spot], old @glacier.cells[spot]) }
+    }
   }
 
 pub fn Summer.new(take landscape: Landscape) -> Summer {
@@ -71,6 +80,9 @@ pub fn Summer.advance(edit self) {
   }
 
   claim if old @is_over() { identical(self, old self) } else { @minute == old @minute + 1 }
+
+  spec is_thaw = not old @is_over() and (old @minute + 1) % weather.minutes_per_day == 0
+  claim @crew.effort == if is_thaw { min(old @crew.effort + 40, 80) } else { old @crew.effort }
 
   if @is_over() { return }
   if not weather.is_frozen(@minute) {
@@ -108,6 +120,21 @@ pub fn pond_share(liters: Int, pond_count: Int) -> Int {
 // Has the crew work on the next meter of a line, which has come from the square `behind`.
 pub fn Summer.work(edit self, tool: Tool, spot: Spot, behind: Spot?) -> Outcome {
   claim result == :done or identical(self, old self)
+  claim is_confined_to(spot, old @glacier, @glacier)
+  claim if result == :done {
+    is_worked_with(tool, old @glacier.cells[spot], @glacier.cells[spot])
+      and @crew.effort == old @crew.effort - 1
+      and @marks == old @marks + [Mark { tool, from: behind else spot, to: spot }]
+  }
+
+  // An order is only refused for the reason that's given.
+  claim match result {
+    :done => not old @is_over()
+    :too_late => old @is_over()
+    :occupied => (old self).is_occupied(spot)
+    :exhausted => old @crew.effort == 0
+    :needless => not needs(tool, old @glacier.cells[spot])
+  }
 
   if @is_over() { return :too_late }
   if @is_occupied(spot) { return :occupied }
@@ -125,6 +152,9 @@ pub fn Summer.is_occupied(self, spot: Spot) -> Bool {
 // Carries a line on from one square to another, stepping over whatever stands in the way. A bank
 // that clips a tent bends round it, since a gap there would let the water in unseen.
 pub fn Summer.work_along(edit self, tool: Tool, from: Spot, to: Spot) -> List<Outcome> {
+  claim old @crew.effort - @crew.effort == result.count(outcome => outcome == :done)
+  claim result.has(:done) or identical(self, old self)
+
   var outcomes = List<Outcome>()
   var last = from
   for spot in crew.line(tool, from, to) {
