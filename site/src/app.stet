@@ -16,6 +16,7 @@ import ./stage { Stage }
 import ./toolbar { Toolbar }
 
 // No handler or task can get round the methods whose claims cover the water and the crew.
+claim never uses Summer.advance except [game.pass]
 claim never uses Glacier.flow except [Summer.advance]
 claim never uses Glacier.drain except [Summer.advance]
 claim never uses Glacier.scrape_to except [Summer.work]

@@ -21,6 +21,15 @@ pub var diary = Journal()
 pub var is_running = false
 pub var is_fast = false
 
+// A gauge keeps to its shaft's capacity only if the surveys are taken on time.
+tested claim every index, shaft in @season.glacier.shafts {
+  reading = @latest.readings[index]
+  reading.intake <= shaft.capacity
+    and 0
+      <= shaft.swallowed - reading.swallowed
+      <= shaft.capacity * (@season.minute % survey.interval)
+}
+
 pub live is_under_way =
   (@season.minute > 0 or not @season.marks.is_empty()) and not @season.is_over()
 
@@ -83,6 +92,8 @@ task run_clock {
 }
 
 fn pass(minutes: Int) {
+  claim never uses Summer.work
+
   for _ in 0..minutes {
     if @season.is_over() { break }
     @season.advance()

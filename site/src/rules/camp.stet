@@ -1,6 +1,7 @@
 // The tents and instruments, and what water does to them.
 import ./glacier { Glacier }
 import ./grid { Spot }
+import ./laws { are_neighbors }
 
 pub table Kind | label: Str {
   mess         | "Mess tent"
@@ -48,10 +49,26 @@ pub fn Station.shades(self, spot: Spot) -> Bool { grid.steps_between(@spot, spot
 // Takes a minute's damage from the deepest water under it.
 pub fn Station.soak(edit self, glacier: Glacier) {
   claim @condition() <= old @condition()
+  claim has_soaked(old self, self, glacier)
 
   var depth = 0
   for spot in grid.patch(@spot) { depth = max(depth, glacier.cells[spot].water) }
 
   if depth >= harmful_depth { @damage = min(@damage + min(depth, worst_depth), ruin) }
   @is_wet = depth >= harmful_depth and @damage < ruin
+}
+
+// Whether a station has been harmed if there's 8 mm of water under it, and has been spared if not.
+pub spec fn has_soaked(before: Station, after: Station, glacier: Glacier) -> Bool {
+  is_flooded = any spot in 0..grid.spot_count {
+    (spot == before.spot or are_neighbors(before.spot, spot)) and glacier.cells[spot].water >= 8
+  }
+
+  after.kind == before.kind
+    and after.spot == before.spot
+    and if is_flooded and before.damage < ruin {
+      after.damage > before.damage
+    } else {
+      after.damage == before.damage
+    }
 }

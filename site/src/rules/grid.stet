@@ -1,5 +1,6 @@
 // The ice is a grid of squares, each a meter wide. A liter on one of them is a millimeter deep, so
 // water and heights share one whole unit.
+import ./laws { are_neighbors }
 
 pub const columns = 84
 pub const rows = 56
@@ -56,6 +57,10 @@ pub const directions: List<Direction> = [
 
 // A square and those that touch it.
 pub fn patch(spot: Spot) -> List<Spot> {
+  claim every other in 0..spot_count {
+    result.has(other) == (other == spot or are_neighbors(spot, other))
+  }
+
   var spots: List<Spot> = [spot]
   for direction in directions {
     if beside(spot, direction.across, direction.down) is some(other) { spots.push(other) }

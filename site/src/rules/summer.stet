@@ -1,5 +1,5 @@
 // One game: a glacier and its camp, from the first thaw to the last frost.
-import ./camp { Station }
+import ./camp { Station, has_soaked }
 import ./course { Course }
 import ./crew { Crew, Tool, is_worked_with, needs }
 import ./glacier { Glacier }
@@ -77,6 +77,10 @@ pub fn Summer.advance(edit self) {
 
   claim if not old @is_over() and not weather.is_frozen(old @minute) {
     has_thawed(old @glacier, @glacier, weather.melt_at(old @minute))
+      and @stations.size == old @stations.size
+      and every index, station in @stations {
+        has_soaked((old @stations)[index], station, @glacier)
+      }
   }
 
   claim if old @is_over() { identical(self, old self) } else { @minute == old @minute + 1 }

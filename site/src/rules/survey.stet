@@ -1,5 +1,6 @@
 // What the camp knows about the water. A survey is taken every half hour.
 import ./course { Course, Mouth }
+import ./shaft { Shaft }
 import ./summer { Summer }
 
 pub const interval = 30
@@ -20,6 +21,12 @@ pub fn forecast(summer: Summer) -> List<Course> {
 }
 
 pub fn Survey.repeat(edit self, summer: Summer) {
+  // A gauge shows the half hour's average to the nearest liter, and so never more than the
+  // capacity.
+  claim every index, shaft in summer.glacier.shafts {
+    is_gauged(shaft, (old @readings)[index], @readings[index])
+  }
+
   @courses = forecast(summer)
   for index, shaft in summer.glacier.shafts {
     liters = shaft.swallowed - @readings[index].swallowed
@@ -29,6 +36,16 @@ pub fn Survey.repeat(edit self, summer: Summer) {
       is_overwhelmed: liters == shaft.capacity * interval,
     }
   }
+}
+
+spec fn is_gauged(shaft: Shaft, last: Reading, reading: Reading) -> Bool {
+  liters = shaft.swallowed - last.swallowed
+  reading.swallowed == shaft.swallowed
+    and if 0 <= liters <= 30 * shaft.capacity {
+      -15 <= liters - 30 * reading.intake < 15
+        and 0 <= reading.intake <= shaft.capacity
+        and reading.is_overwhelmed == (liters == 30 * shaft.capacity)
+    }
 }
 
 // The names of the ponds that are heading for `mouth`.
