@@ -3,6 +3,7 @@ import browser
 import ../rules/glacier { Glacier }
 import ../rules/grid { Point, columns, rows }
 import ../rules/landscape
+import ../rules/shaft { Shaft }
 import ../rules/summer { Summer }
 import ../shapes/ripples { Ripples }
 import ../shapes/streams
@@ -25,6 +26,11 @@ const river_widths: List<(Int, F64)> = [
 ]
 
 pub fn paint(pen: Pen, summer: Summer, water: Ripples, number: Int) {
+  // The tests can see lettering in the picture but not read it, so this says what it spells.
+  claim every shaft in summer.glacier.shafts {
+    write(text: caption(shaft), at: caption_point(shaft)) called
+  }
+
   pen.fill_style = paper
   pen.fill_rect(0, 0, columns, rows)
   pen.save()
@@ -85,21 +91,21 @@ fn places(pen: Pen, summer: Summer) {
 
   pen.text_align = :center
   for shaft in summer.glacier.shafts {
-    at = grid.center(shaft.spot)
-    disc(pen, at, landmarks.mouth_radius(shaft), ink)
-    write(
-      pen,
-      "{shaft.name}, {shaft.swallowed.with_commas()} L",
-      Point { ..at, y: at.y + 2.9 },
-      1.4,
-      ink,
-    )
+    disc(pen, grid.center(shaft.spot), landmarks.mouth_radius(shaft), ink)
+    write(pen, caption(shaft), caption_point(shaft), 1.4, ink)
   }
 
   for pond in summer.ponds {
     at = grid.center(pond.spot)
     write(pen, pond.name, Point { ..at, y: at.y - 1.6 }, 1.5, river_ink)
   }
+}
+
+fn caption(shaft: Shaft) -> Text { "{shaft.name}, {shaft.swallowed.with_commas()} L" }
+
+fn caption_point(shaft: Shaft) -> Point {
+  at = grid.center(shaft.spot)
+  Point { ..at, y: at.y + 2.9 }
 }
 
 fn legend(pen: Pen) {
