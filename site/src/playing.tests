@@ -1,5 +1,6 @@
 // Steps and readings that the page tests share. Places are given in meters.
 import test_tabs { BrowserTab, TestColor, css, open_tab, role, wait }
+import ./rules/grid { Spot }
 
 // Some of the first glacier's ponds and shafts.
 pub const sapphire = (32.5, 6.5)
@@ -39,3 +40,15 @@ pub fn color(tab: BrowserTab, place: (F64, F64)) -> TestColor {
 pub fn is_water(seen: TestColor) -> Bool { seen.a == 255 and seen.b > seen.r + 120 }
 
 pub fn effort(tab: BrowserTab) -> Text { tab.texts(css(".effort strong")).join("") }
+
+pub fn spots_where(is_wanted: fn(Spot) -> Bool) -> List<Spot> {
+  var spots = List<Spot>()
+  for spot in 0..grid.spot_count {
+    if is_wanted(spot) { spots.push(spot) }
+  }
+
+  spots
+}
+
+// Whether something is true of a square, and of all those that touch it.
+pub fn around(spot: Spot, is_true: fn(Spot) -> Bool) -> Bool { grid.patch(spot).all(is_true) }

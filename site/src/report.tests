@@ -1,4 +1,6 @@
 import test_tabs { BrowserTab, TestColor, TestFile, css, role, wait }
+import ./maps { check_map }
+import ./pictures { Picture }
 import ./playing { draw, gullet, open_game, sapphire }
 import ./rules/fixtures { at }
 import ./rules/grid { Spot }
@@ -51,7 +53,10 @@ test "a summer ends with its figures, and a map of what was dug and what flowed"
   expect ink_at(tab, at(42, 12)) == TestColor { r: 0x17, g: 0x56, b: 0x9c, a: 255 }
   expect ink_at(tab, at(5, 2)) == TestColor { r: 0x9a, g: 0x88, b: 0xb5, a: 255 }
 
-  expect save_map_from(tab).map(file => file.name) == ["glacier-1.png"]
+  expect tab.texts(css(".budget dd")).last() == expected.glacier.drained().with_commas()
+  saved = save_map_from(tab)
+  expect saved.map(file => file.name) == ["glacier-1.png"]
+  check_map(Picture(saved[0].body), expected)
 
   tab.click("Play again")
   expect tab.is_visible("Start the thaw")
