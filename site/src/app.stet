@@ -10,6 +10,7 @@ import ./help { Help, Shortcut }
 import ./panels { Panels }
 import ./report { Report }
 import ./rules/advice { advice }
+import ./rules/cell { Cell }
 import ./rules/glacier { Glacier }
 import ./rules/summer { Summer }
 import ./stage { Stage }
@@ -19,6 +20,7 @@ import ./toolbar { Toolbar }
 claim never uses Summer.advance except [game.pass]
 claim never uses Glacier.flow except [Summer.advance]
 claim never uses Glacier.drain except [Summer.advance]
+claim never uses Cell.release except [Glacier.pour, Glacier.drain]
 claim never uses Glacier.scrape_to except [Summer.work]
 claim never uses Glacier.pack_to except [Summer.work]
 

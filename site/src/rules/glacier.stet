@@ -24,6 +24,9 @@ pub type Glacier {
 
 pub fn Glacier.new(heights: [Int]) -> Glacier {
   require heights.size == spot_count
+  claim result.shafts.is_empty() and every spot, cell in result.cells {
+    cell.ice == heights[spot] and cell.received == 0 and cell.scraped == 0 and cell.packed == 0
+  }
 
   var cells = List<Cell>()
   for height in heights { cells.push(Cell(height)) }

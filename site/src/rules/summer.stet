@@ -54,6 +54,8 @@ pub type Summer {
   }
 
 pub fn Summer.new(take landscape: Landscape) -> Summer {
+  claim identical(result.glacier, old landscape.glacier) and result.minute == 0
+
   Landscape { glacier, ponds, stations } = take landscape
   Summer { glacier, ponds, stations }
 }
