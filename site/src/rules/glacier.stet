@@ -2,9 +2,9 @@
 import ./cell { Cell, liters_per_millimeter }
 import ./grid { Spot, spot_count }
 import ./laws {
-  Flow, Pour, are_neighbors, fall, has_flowed, is_made_of, is_pour, slope, is_at_rest,
-  is_below_source, capacity_at, has_drained, has_melted, has_passed, swallowed_at, is_same_ice,
-  is_unworked, is_water_still,
+  Flow, Pour, are_neighbors, capacity_at, fall, has_drained, has_flowed, has_melted, has_passed,
+  is_at_rest, is_below_source, is_made_of, is_pour, is_same_ice, is_unworked, is_water_still, slope,
+  swallowed_at,
 }
 import ./shaft { Shaft }
 
@@ -113,17 +113,6 @@ pub fn Glacier.flow(edit self) {
   claim @melted == old @melted
   claim has_flowed(old self, self)
 
-  // Level water lies still and cuts nothing, but if any can run downhill, some does.
-  claim identical(self, old self) == every spot in 0..spot_count { is_at_rest(old self, spot) }
-
-  // No square passes on more than it held at the start, so a dry bed is never cut.
-  claim every spot in 0..spot_count {
-    0 <= @cells[spot].carried - old @cells[spot].carried <= old @cells[spot].water
-  }
-
-  // However the pours add up, water never climbs.
-  claim every spot in 0..spot_count { is_below_source(old self, self, spot) }
-
   // Running water never builds up a bed, and its work is never put down to the crew.
   claim every spot in 0..spot_count { is_only_worn(old @cells[spot], @cells[spot]) }
 
@@ -135,11 +124,11 @@ pub fn Glacier.flow(edit self) {
     invariant is_made_of(old self, self, flow.pours)
     invariant every spot in 0..spot_count { is_below_source(old self, self, spot) }
     invariant every spot in 0..spot_count {
-      0
-        <= @cells[spot].carried - (old @cells)[spot].carried
-        <= (if spot < from { at_start[spot] } else { 0 })
+      given = @cells[spot].carried - (old @cells)[spot].carried
+      0 <= given <= (if spot < from { at_start[spot] } else { 0 })
     }
 
+    // The first pour shows that its square wasn't at rest, and later ones can't undo it.
     invariant if flow.pours.is_empty() {
       identical(self, old self) and every spot in 0..from { is_at_rest(old self, spot) }
     } else {
@@ -171,6 +160,7 @@ pub fn Glacier.drain(edit self) {
   claim has_drained(old self, self)
 
   for index in 0..@shafts.size {
+    // Each square has been drained by those of its shafts that have had their turn.
     invariant every at in 0..spot_count {
       taken = min((old @cells)[at].water, capacity_at(at, (old @shafts)[..index]))
       has_passed((old @cells)[at], @cells[at], 0, taken)

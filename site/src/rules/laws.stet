@@ -1,4 +1,4 @@
-// The words that the claims are written in. Each compares the ice before and after some change.
+// The words that the claims are written in. Most compare the ice before and after a change.
 // They read fields, and call none of the game's code, so that a slip there can't change them too.
 import ./cell { Cell }
 import ./glacier { Glacier }
@@ -117,7 +117,7 @@ pub spec fn is_made_of(before: Glacier, after: Glacier, pours: [Pour]) -> Bool {
 }
 
 // Whether nothing has happened but pours.
-pub spec fn has_flowed(before: Glacier, after: Glacier) -> Bool {
+pub spec fn is_all_pours(before: Glacier, after: Glacier) -> Bool {
   any flow: Flow { is_made_of(before, after, flow.pours) }
 }
 
@@ -140,6 +140,25 @@ pub spec fn is_below_source(before: Glacier, after: Glacier, spot: Spot) -> Bool
   surface(after, spot) <= surface(before, spot) or any source in 0..spot_count {
     before.cells[source].water > 0 and surface(after, spot) < surface(before, source)
   }
+}
+
+// Whether level water has lain still and cut nothing, or else some that could run downhill has.
+pub spec fn runs_unless_at_rest(before: Glacier, after: Glacier) -> Bool {
+  identical(after, before) == every spot in 0..spot_count { is_at_rest(before, spot) }
+}
+
+// Whether a square has passed on no more than it held at the start, so that a dry bed isn't cut.
+pub spec fn gives_what_it_held(before: Glacier, after: Glacier, spot: Spot) -> Bool {
+  0 <= after.cells[spot].carried - before.cells[spot].carried <= before.cells[spot].water
+}
+
+// Whether the water has run for a minute. Beside the rule are the harms that it's meant to prevent.
+pub spec fn has_flowed(before: Glacier, after: Glacier) -> Bool {
+  is_all_pours(before, after)
+    and runs_unless_at_rest(before, after)
+    and every spot in 0..spot_count {
+      is_below_source(before, after, spot) and gives_what_it_held(before, after, spot)
+    }
 }
 
 // Whether a thawed minute has done three things and no more: melt, flow and drain.

@@ -6,7 +6,7 @@ import ./glacier { Glacier }
 import ./grid { Spot }
 import ./landscape { Landscape, Pond }
 import ./laws {
-  has_melted, is_confined_to, has_thawed, is_same_ice, is_unworked, is_water_still,
+  has_melted, has_thawed, is_confined_to, is_same_ice, is_unworked, is_water_still,
   is_within_capacity,
 }
 import ./weather
