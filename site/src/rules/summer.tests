@@ -106,3 +106,26 @@ test "nine in ten of the first forecasts are where the water really goes" {
 
   expect right >= 54
 }
+
+// Leaves a puddle of this depth under the lab for so many minutes.
+fn Summer.soak_lab(edit self, depth: Size, minutes: Int) {
+  var puddle = flat()
+  puddle.melt(@stations[0].spot, depth)
+  for _ in 0..minutes { @stations[0].soak(puddle) }
+}
+
+test "half an hour's flood costs the perfect score" {
+  var summer = small_summer()
+  summer.soak_lab(10, 30)
+  expect summer.stations[0].is_wet
+  expect summer.stations[0].condition() == 99 and summer.score() == 99
+}
+
+test "a camp doesn't score 0 while its last tent stands" {
+  var summer = small_summer()
+  summer.soak_lab(30, 20 * 60)
+  summer.stations.insert(0, Station(:lab, at(8, 20)))
+  summer.soak_lab(30, 20 * 60 - 1)
+  expect summer.stations.map(station => station.condition()) == [1, 0]
+  expect summer.score() == 1
+}
