@@ -23,7 +23,7 @@ pub type Station {
   pub readonly kind: Kind,
   pub readonly spot: Spot,
   pub readonly is_wet: Bool = false,
-  damage: Int = 0,
+  pub readonly damage: Int = 0,
 }
   claim 0 <= @damage <= ruin
 
@@ -34,6 +34,7 @@ pub fn Station.is_lost(self) -> Bool { @damage == ruin }
 // A percentage.
 pub fn Station.condition(self) -> Int {
   claim 0 <= result <= 100 and (result == 0) == @is_lost()
+  claim (result == 100) == (@damage == 0)
 
   100 - @damage * 100 / ruin
 }

@@ -64,6 +64,13 @@ pub fn Summer.is_over(self) -> Bool { @minute >= weather.summer_minutes }
 
 // The average condition of the tents and instruments, as a percentage.
 pub fn Summer.score(self) -> Int {
+  spec total = @stations.sum(station => station.condition())
+  claim -@stations.size < result * @stations.size - total < @stations.size
+
+  // The verdict takes 100 to mean that nothing was harmed, and 0 that nothing is left.
+  claim (result == 100) == every station in @stations { station.damage == 0 }
+  claim (result == 0) == every station in @stations { station.is_lost() }
+
   @stations.sum(station => station.condition()) / @stations.size
 }
 
