@@ -31,12 +31,12 @@ pub fn Station.new(kind: Kind, spot: Spot) -> Station { Station { kind, spot } }
 
 pub fn Station.is_lost(self) -> Bool { @damage == ruin }
 
-// A percentage.
+// A percentage, which is never rounded to 0 or to 100.
 pub fn Station.condition(self) -> Int {
   claim 0 <= result <= 100 and (result == 0) == @is_lost()
   claim (result == 100) == (@damage == 0)
 
-  100 - @damage * 100 / ruin
+  if @damage == 0 { 100 } else { min(100 - @damage * 100 / ruin, 99) }
 }
 
 // A station stands on three meters by three, until it's washed away.

@@ -64,14 +64,16 @@ pub fn Summer.is_over(self) -> Bool { @minute >= weather.summer_minutes }
 
 // The average condition of the tents and instruments, as a percentage.
 pub fn Summer.score(self) -> Int {
-  spec total = @stations.sum(station => station.condition())
-  claim -@stations.size < result * @stations.size - total < @stations.size
+  require not @stations.is_empty()
+  claim (result * @stations.size - @stations.sum(station => station.condition())).abs()
+    < @stations.size
 
   // The verdict takes 100 to mean that nothing was harmed, and 0 that nothing is left.
   claim (result == 100) == every station in @stations { station.damage == 0 }
   claim (result == 0) == every station in @stations { station.is_lost() }
 
-  @stations.sum(station => station.condition()) / @stations.size
+  total = @stations.sum(station => station.condition())
+  if total == 0 { 0 } else { max(total / @stations.size, 1) }
 }
 
 pub fn Summer.course_from(self, spot: Spot) -> Course {
