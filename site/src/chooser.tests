@@ -41,3 +41,19 @@ test "the page fits a phone" {
   tab.resize(360, 740)
   expect not tab.overflows_horizontally(css("html"))
 }
+
+test "the browser asks before a reload, once there's a summer to lose" {
+  set_time_limit(120s)
+  tab = open_game()
+  tab.reload()
+  expect tab.browser_messages() == []
+  if each(true, false) {
+    draw(tab, [(40.5, 3.5)])
+  } else {
+    tab.click("Start the thaw")
+    wait(1s)
+  }
+
+  tab.reload()
+  expect tab.browser_messages() == ["Leave site?"]
+}

@@ -63,3 +63,20 @@ test "a summer ends with its figures, and a map of what was dug and what flowed"
   tab.reload()
   expect tab.is_visible("Best: 20%")
 }
+
+test "a map that hasn't been saved isn't thrown away without asking" {
+  set_time_limit(10m)
+  tab = open_game()
+  tab.click("Fast")
+  tab.click("Start the thaw")
+  wait(71s)
+  for button in ["Play again", "Start over", "Next glacier"] {
+    tab.click(button)
+    expect tab.is_visible("Abandon this map without saving it?")
+    tab.click("Keep it")
+    expect tab.is_visible("Save the map")
+  }
+
+  tab.reload()
+  expect tab.browser_messages() == ["Leave site?"]
+}
