@@ -24,6 +24,11 @@ claim never uses Cell.release except [Glacier.pour, Glacier.drain]
 claim never uses Glacier.scrape_to except [Summer.work]
 claim never uses Glacier.pack_to except [Summer.work]
 
+// A summer is only replaced if there's nothing to lose, or the player has agreed.
+claim before game.begin(_) {
+  game.has_work_to_lose returned false or dialog.confirm returned true
+}
+
 var shows_help = false
 
 fn run(shortcut: Shortcut) {

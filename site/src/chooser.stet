@@ -7,7 +7,7 @@ import ./records
 action travel(number: Int) {
   skip if running
 
-  if game.is_under_way {
+  if game.has_work_to_lose() {
     game.pause()
     is_sure = await dialog.confirm(
       "Abandon this summer?",

@@ -30,8 +30,9 @@ tested claim every index, shaft in @season.glacier.shafts {
       <= shaft.capacity * (@season.minute % survey.interval)
 }
 
-pub live is_under_way =
+pub fn has_work_to_lose() -> Bool {
   (@season.minute > 0 or not @season.marks.is_empty()) and not @season.is_over()
+}
 
 pub fn is_glacier(choice: Int) -> Bool { 1 <= choice <= glacier_count }
 
