@@ -1,25 +1,7 @@
 // Moves from one glacier to another, or starts this one again.
 import icons { Icon }
-import widgets/dialog
 import ./game
 import ./records
-
-action travel(number: Int) {
-  skip if running
-
-  if game.has_work_to_lose() {
-    game.pause()
-    is_sure = await dialog.confirm(
-      "Abandon this summer?",
-      accept: "Abandon it",
-      decline: "Keep it",
-      is_destructive: true,
-    )
-    if not is_sure { return }
-  }
-
-  game.begin(number)
-}
 
 pub view Chooser() {
   <div class="chooser">
@@ -39,7 +21,7 @@ view Trip(label: Str, icon: icons.Drawing, to: Int) {
     aria-label={label}
     data-tip={label}
     disabled={not game.is_glacier(to)}
-    on.click={travel(to)}
+    on.click={game.travel(to)}
   >
     <Icon name={icon}/>
   </button>

@@ -1,5 +1,6 @@
 // The summer that's being played, and its clock.
 import router
+import widgets/dialog
 import widgets/toasts
 import ./records
 import ./rules/crew { Tool }
@@ -20,6 +21,7 @@ pub var latest = Survey(@season)
 pub var diary = Journal()
 pub var is_running = false
 pub var is_fast = false
+var is_map_saved = false
 
 // A gauge keeps to its shaft's capacity only if the surveys are taken on time.
 tested claim every index, shaft in @season.glacier.shafts {
@@ -30,8 +32,22 @@ tested claim every index, shaft in @season.glacier.shafts {
       <= shaft.capacity * (@season.minute % survey.interval)
 }
 
-pub fn has_work_to_lose() -> Bool {
-  (@season.minute > 0 or not @season.marks.is_empty()) and not @season.is_over()
+fn has_work_to_lose() -> Bool {
+  if @season.is_over() { return not @is_map_saved }
+  @season.minute > 0 or not @season.marks.is_empty()
+}
+
+// A download may finish after its summer has been abandoned.
+pub fn note_map_saved() { @is_map_saved = @season.is_over() }
+
+task ask_before_leaving {
+  run while has_work_to_lose()
+
+  await router.ask_before_leaving(parting_question())
+}
+
+fn parting_question() -> Str {
+  if @season.is_over() { "Abandon this map without saving it?" } else { "Abandon this summer?" }
 }
 
 pub fn is_glacier(choice: Int) -> Bool { 1 <= choice <= glacier_count }
@@ -41,7 +57,25 @@ fn number_in_address() -> Int {
   if is_glacier(choice) { choice } else { 1 }
 }
 
-pub fn begin(choice: Int) {
+// Begins a new summer, on this glacier or another.
+pub action travel(choice: Int) {
+  skip if running
+
+  if has_work_to_lose() {
+    pause()
+    is_sure = await dialog.confirm(
+      parting_question(),
+      accept: "Abandon it",
+      decline: "Keep it",
+      is_destructive: true,
+    )
+    if not is_sure { return }
+  }
+
+  begin(choice)
+}
+
+fn begin(choice: Int) {
   @number = choice
   @season = Summer(landscape.generate(choice))
   @water = Ripples(@season.glacier)
@@ -49,6 +83,7 @@ pub fn begin(choice: Int) {
   @diary = Journal()
   @is_running = false
   @is_fast = false
+  @is_map_saved = false
   router.replace("?glacier={choice}")
 }
 

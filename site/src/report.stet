@@ -20,7 +20,7 @@ pub view Report() {
   <header>
     <h2 tabindex="-1" autofocus>"{verdict(game.season.score())}: {game.season.score()}%"</h2>
     <button on.click={await save_map()}><Icon name={icons.download}/>"Save the map"</button>
-    <button class="primary" on.click={game.begin(game.number)}>"Play again"</button>
+    <button class="primary" on.click={game.travel(game.number)}>"Play again"</button>
   </header>
   <canvas
     id="chart"
@@ -48,4 +48,5 @@ fn save_map() {
   canvas = document.element("canvas#chart")
   picture = (await canvas.blob("image/png")) else return
   Files.download(File([picture], name, type: "image/png"))
+  game.note_map_saved()
 }
