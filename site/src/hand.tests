@@ -66,3 +66,26 @@ test "the arrows move the cursor, and draw with Shift" {
   for _ in 0..4 { tab.press_in(ice(), "shift+right") }
   expect effort(tab) == "75 m" and color(tab, (43.5, 6.5)).a > 200
 }
+
+test "a keyed bank has its first meter, though the mouse moved the cursor there" {
+  set_time_limit(120s)
+  tab = open_game()
+  tab.press("2")
+  for start in [(40.5, 3.5), (50.5, 3.5)] {
+    point(tab, start)
+    tab.press_in(ice(), "shift+right")
+  }
+
+  expect effort(tab) == "76 m" and color(tab, (50.4, 3.4)) == white
+}
+
+test "a drag doesn't go on behind the help" {
+  set_time_limit(120s)
+  tab = open_game()
+  point(tab, (40.5, 3.5))
+  tab.pointer_down()
+  tab.press("?")
+  tab.hover("Back to the ice")
+  tab.pointer_up()
+  expect effort(tab) == "79 m"
+}
