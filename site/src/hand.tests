@@ -1,4 +1,4 @@
-import test_tabs { TestColor }
+import test_tabs { BrowserTab, TestColor }
 import ./playing { color, draw, effort, ice, is_water, open_game, pixels, point, sapphire }
 
 with test_tabs
@@ -88,4 +88,38 @@ test "a drag doesn't go on behind the help" {
   tab.hover("Back to the ice")
   tab.pointer_up()
   expect effort(tab) == "79 m"
+}
+
+type Interruption = same_tool | help | start_over | focus_moves
+
+// This uses only the keyboard, since the mouse may be held down.
+fn interrupt(tab: BrowserTab, interruption: Interruption) {
+  match interruption {
+    :same_tool => tab.press("1")
+    :help => tab.press("?")
+    :start_over => tab.press_in("Start over", "enter")
+    :focus_moves => tab.press("tab")
+  }
+
+  if interruption is :help | :start_over { tab.press("escape") }
+}
+
+test "whatever interrupts a line ends it, and the next one starts afresh" {
+  set_time_limit(120s)
+  tab = open_game()
+  for index, interruption in Interruption.all {
+    row = 1.5 + 2.0 * F64(index)
+    point(tab, (2.5, row))
+    tab.pointer_down()
+    interrupt(tab, interruption)
+    point(tab, (9.5, row))
+    tab.pointer_up()
+    expect (interruption, effort(tab)) == (interruption, "{79 - 5 * index} m")
+
+    // A new line works on the square that it starts from, and so costs 2 m.
+    tab.press_in(ice(), "shift+right")
+    interrupt(tab, interruption)
+    tab.press_in(ice(), "shift+right")
+    expect (interruption, effort(tab)) == (interruption, "{75 - 5 * index} m")
+  }
 }
