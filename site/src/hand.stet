@@ -38,6 +38,7 @@ pub fn move(event: PointerEvent) {
   if not (0.0 <= event.x <= event.width and 0.0 <= event.y <= event.height) { return leave(event) }
   point = point_of(event)
   spot = grid.nearest(point)
+  if @cursor != spot { @is_keying_line = false }
   @cursor = spot
   last = @drag?.last else return
 

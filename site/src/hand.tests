@@ -104,7 +104,7 @@ fn interrupt(tab: BrowserTab, interruption: Interruption) {
   if interruption is :help | :start_over { tab.press("escape") }
 }
 
-test "whatever interrupts a line ends it, and the next one starts afresh" {
+test "whatever interrupts a drag ends it" {
   set_time_limit(120s)
   tab = open_game()
   for index, interruption in Interruption.all {
@@ -114,12 +114,19 @@ test "whatever interrupts a line ends it, and the next one starts afresh" {
     interrupt(tab, interruption)
     point(tab, (9.5, row))
     tab.pointer_up()
-    expect (interruption, effort(tab)) == (interruption, "{79 - 5 * index} m")
+    expect (interruption, effort(tab)) == (interruption, "{79 - index} m")
+  }
+}
 
-    // A new line works on the square that it starts from, and so costs 2 m.
-    tab.press_in(ice(), "shift+right")
+// A new line works on the square that it starts from, and so its first step costs 2 m.
+test "whatever interrupts a keyed line ends it, and the next one starts afresh" {
+  set_time_limit(120s)
+  tab = open_game()
+  for _ in 0..10 { tab.press_in(ice(), "right") }
+  tab.press("shift+right")
+  for index, interruption in Interruption.all {
     interrupt(tab, interruption)
     tab.press_in(ice(), "shift+right")
-    expect (interruption, effort(tab)) == (interruption, "{75 - 5 * index} m")
+    expect (interruption, effort(tab)) == (interruption, "{76 - 2 * index} m")
   }
 }

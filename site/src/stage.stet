@@ -44,6 +44,7 @@ pub view Stage() {
       on.pointerup={hand.release(event)}
       on.pointercancel={hand.leave(event)}
       on.pointerleave={hand.leave(event)}
+      on.blur={hand.let_go()}
       on.keydown={hand.press_key(event)}
       on.keydown.space.prevent={game.toggle_running()}
       on.mount={await animate(element)}
