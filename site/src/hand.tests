@@ -130,3 +130,10 @@ test "whatever interrupts a keyed line ends it, and the next one starts afresh" 
     expect (interruption, effort(tab)) == (interruption, "{76 - 2 * index} m")
   }
 }
+
+test "a quick drag off the ice is drawn as far as the edge" {
+  set_time_limit(120s)
+  tab = open_game()
+  draw(tab, [(45.5, 9.5), (45.5, -2.0)])
+  expect effort(tab) == "70 m" and color(tab, (45.5, 1.5)).a > 200
+}
