@@ -137,3 +137,20 @@ test "a quick drag off the ice is drawn as far as the edge" {
   draw(tab, [(45.5, 9.5), (45.5, -2.0)])
   expect effort(tab) == "70 m" and color(tab, (45.5, 1.5)).a > 200
 }
+
+test "a drag across any edge, at any slant, is drawn to where it crossed" {
+  set_time_limit(120s)
+  tab = open_game()
+  var left = 80
+  for (from, to, meters) in [
+    ((80.5, 5.5), (87.5, 5.5), 4),
+    ((20.5, 52.5), (20.5, 58.0), 4),
+    ((45.5, 2.5), (55.5, -2.5), 6),
+    ((2.5, 40.5), (-1.0, 54.5), 11),
+    ((80.5, 53.5), (87.5, 57.5), 4),
+  ] {
+    draw(tab, [from, to])
+    left -= meters
+    expect effort(tab) == "{left} m"
+  }
+}
