@@ -35,8 +35,12 @@ pub fn press(event: PointerEvent) {
 
 pub fn move(event: PointerEvent) {
   if is_stray(event) { return }
-  if not (0.0 <= event.x <= event.width and 0.0 <= event.y <= event.height) { return leave(event) }
   point = point_of(event)
+  if not (0.0 <= event.x <= event.width and 0.0 <= event.y <= event.height) {
+    if @drag is some(held) { extend(grid.last_toward(held.last, point)) }
+    return leave(event)
+  }
+
   spot = grid.nearest(point)
   if @cursor != spot { @is_keying_line = false }
   @cursor = spot

@@ -41,6 +41,18 @@ pub fn nearest(point: Point) -> Spot {
     + point.x.floor().to_int_clamped(0, columns - 1)
 }
 
+// The last square on the way from a square to a point, which may be off the ice.
+pub fn last_toward(from: Spot, to: Point) -> Spot {
+  start = center(from)
+  part = min(part_within(start.x, to.x, F64(columns)), part_within(start.y, to.y, F64(rows)))
+  nearest(start.toward(to, part))
+}
+
+// How much of the way from one number to another lies between 0 and `size`.
+fn part_within(from: F64, to: F64, size: F64) -> F64 {
+  if 0.0 <= to <= size { 1.0 } else { (to.clamp(0.0, size) - from) / (to - from) }
+}
+
 // A drop times `steepness` compares slopes, since a diagonal neighbor is 10/7 as far away.
 pub data Direction { across: Int, down: Int, steepness: Int }
 
