@@ -1,5 +1,7 @@
 import test_tabs { BrowserTab, TestColor, wait }
-import ./playing { around, color, draw, gullet, ice, is_water, open_game, sapphire, spots_where }
+import ./playing {
+  around, color, draw, effort, gullet, ice, is_water, open_game, sapphire, spots_where,
+}
 import ./rules/fixtures { at }
 import ./rules/grid { Spot }
 import ./rules/landscape
@@ -109,4 +111,18 @@ test "the picture has water in the ponds and along the rivers, and none on the d
       )
   )
   expect dry.size > 400 and colors_at(tab, dry).all(seen => seen.a == 0)
+}
+
+test "the ice keeps the keyboard, its line and its picture through a change of size" {
+  set_time_limit(120s)
+  tab = open_game()
+  for _ in 0..10 { tab.press_in(ice(), "right") }
+  tab.press("shift+right")
+  for index, (width, height) in [(1000, 600), (360, 740), (1900, 1200)] {
+    tab.resize(width, height)
+    expect is_water(color(tab, sapphire))
+    expect tab.is_focused(ice())
+    tab.press("shift+right")
+    expect effort(tab) == "{77 - index} m"
+  }
 }
