@@ -23,7 +23,8 @@ pub view Stage() {
   live width = columns * @pixels_per_meter
   live height = rows * @pixels_per_meter
 
-  // A new size wipes a canvas, so it's also the key that has each one painted afresh.
+  // A new size wipes a canvas, so it's the key that has the bare ice painted afresh. The other
+  // canvas has to stay, since it may have the focus.
   <div class="stage" on.mount={follow_size(element)}>
     <canvas
       key={@width}
@@ -33,7 +34,6 @@ pub view Stage() {
       on.mount={paint_ice(element)}
     ></canvas>
     <canvas
-      key={@width}
       width={@width}
       height={@height}
       role="img"
@@ -64,13 +64,14 @@ fn paint_ice(canvas: HTMLCanvasElement) {
 fn animate(canvas: HTMLCanvasElement) {
   // If the last canvas went in the middle of a drag, it never heard the pointer being let go.
   hand.let_go()
-  pen = brush.pen_for(canvas) else return
   loop {
+    pen = brush.pen_for(canvas) else return
     scene.paint(pen, game.season, game.water, game.latest.courses)
     painted = @version
     await until @version != painted
+    await next_draw()  // A new size has to reach the canvas first.
   }
 }
 
 // The picture is painted again only when this changes, so a paused game costs nothing.
-live version = (game.season.minute, game.season.marks.size)
+live version = (game.season.minute, game.season.marks.size, @pixels_per_meter)
