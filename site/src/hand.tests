@@ -154,3 +154,15 @@ test "a drag across any edge, at any slant, is drawn to where it crossed" {
     expect effort(tab) == "{left} m"
   }
 }
+
+test "keys draw a slanting groove for what a drag costs, and work on a single square" {
+  set_time_limit(120s)
+  tab = open_game()
+  for _ in 0..10 { tab.press_in(ice(), "right") }
+  for _ in 0..4 { tab.press("shift+pagedown") }
+  expect effort(tab) == "75 m" and color(tab, (45.5, 9.5)).a > 200
+  for _ in 0..4 { tab.press("pageup") }
+  tab.press("2")
+  tab.press("enter")
+  expect effort(tab) == "74 m" and color(tab, (50.4, 6.4)) == white
+}

@@ -75,3 +75,12 @@ test "a flooding station is flagged on the ice, in the list and in the advice" {
   expect tab.texts(css(".flooding b")) == tab.texts(css(".camp .alarm b"))
   expect tab.has_text(css(".advice"), "The mess tent is flooding.")
 }
+
+test "the keyboard can read a day's weather, as the mouse can" {
+  set_time_limit(120s)
+  tab = open_game()
+  tab.focus("How to play")
+  for _ in 0..6 { tab.press("tab") }
+  wait(1s)
+  expect tab.is_visible("Day 6: Heat wave")
+}
