@@ -51,3 +51,10 @@ test "random clicking breaks nothing" {
   set_time_limit(5m)
   open_game().run_random_steps(40)
 }
+
+test "whatever has a tip can take the keyboard's focus" {
+  set_time_limit(120s)
+  tab = open_game()
+  expect tab.count(css("[data-tip]")) > 0
+  expect tab.count(css("[data-tip]:not(button, [tabindex='0'])")) == 0
+}

@@ -166,3 +166,17 @@ test "keys draw a slanting groove for what a drag costs, and work on a single sq
   tab.press("enter")
   expect effort(tab) == "74 m" and color(tab, (50.4, 6.4)) == white
 }
+
+test "a key draws a meter in each of the eight ways that water runs" {
+  set_time_limit(120s)
+  tab = open_game()
+  for index, (key, across, down) in [
+    ("left", -1.0, 0.0), ("right", 1.0, 0.0), ("up", 0.0, -1.0), ("down", 0.0, 1.0),
+    ("home", -1.0, -1.0), ("pageup", 1.0, -1.0), ("end", -1.0, 1.0), ("pagedown", 1.0, 1.0),
+  ] {
+    (x, y) = (42.5 + 4.0 * F64(index), 2.5)
+    point(tab, (x, y))
+    tab.press_in(ice(), "shift+{key}")
+    expect effort(tab) == "{78 - 2 * index} m" and color(tab, (x + across, y + down)).a > 200
+  }
+}
