@@ -12,7 +12,12 @@ pub view Calendar() {
     <small>"Each pond’s peak melt, in liters a minute"</small>
     <ol aria-label="Forecast">
       for day, sky in weather.forecast key day {
-        <li class={sky.name} aria-current={day == @today} data-tip="Day {day + 1}: {sky.label}">
+        <li
+          class={sky.name}
+          tabindex="0"
+          aria-current={day == @today}
+          data-tip="Day {day + 1}: {sky.label}"
+        >
           <Icon name={symbol(sky)} aria-label={sky.label}/>
           <b>{summer.pond_share(sky.melt, game.season.ponds.size)}</b>
           <progress

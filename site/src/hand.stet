@@ -10,7 +10,7 @@ pub var tool = Tool.scrape
 pub var cursor: Spot? = none
 var drag: Drag? = none
 
-// Whether the last arrow key drew, so that the next one carries on its line.
+// Whether the last key drew, so that the next one carries on its line.
 var is_keying_line = false
 
 pub fn choose(choice: Tool) {
@@ -82,18 +82,32 @@ task let_go_on_blur {
   }
 }
 
-// The arrows move the cursor, and draw while Shift is held.
+// The keyboard starts from the first pond.
+fn keyed_spot() -> Spot { @cursor else game.season.ponds[0].spot }
+
+// Works on the cursor's square alone, as a click does.
+pub fn press_enter() {
+  @cursor = keyed_spot()
+  game.begin_line(@tool, keyed_spot())
+  @is_keying_line = true
+}
+
+// The arrows move the cursor, and draw while Shift is held. So do the corners of a number pad.
 pub fn press_key(event: KeyEvent) {
   (across, down) = match event.key {
     "ArrowLeft" => (-1, 0)
     "ArrowRight" => (1, 0)
     "ArrowUp" => (0, -1)
     "ArrowDown" => (0, 1)
+    "Home" => (-1, -1)
+    "PageUp" => (1, -1)
+    "End" => (-1, 1)
+    "PageDown" => (1, 1)
     else => return
   }
 
   event.prevent_default()
-  from = @cursor else game.season.ponds[0].spot
+  from = keyed_spot()
   to = grid.beside(from, across, down) else return
   if event.shift {
     if not @is_keying_line { game.begin_line(@tool, from) }

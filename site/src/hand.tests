@@ -167,6 +167,15 @@ test "keys draw a slanting groove for what a drag costs, and work on a single sq
   expect effort(tab) == "74 m" and color(tab, (50.4, 6.4)) == white
 }
 
+test "Enter that's held down works only once" {
+  set_time_limit(120s)
+  tab = open_game()
+  for _ in 0..10 { tab.press_in(ice(), "right") }
+  tab.key_down("enter")
+  tab.key_repeat("enter")
+  expect effort(tab) == "79 m"
+}
+
 test "a key draws a meter in each of the eight ways that water runs" {
   set_time_limit(120s)
   tab = open_game()

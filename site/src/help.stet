@@ -28,7 +28,7 @@ pub view Help(on.close) {
       " have limits. “Straw 5/7” is swallowing 5 liters a minute, and can take 7. Compare that with the forecast, and mind the heat wave on day 6."
     </p>
     <p>
-      "You can work while the game is paused. On the ice, the arrow keys move the cursor, and Shift makes them draw."
+      "You can work while the game is paused. On the ice, the arrow keys move the cursor, and Shift makes them draw. Home, Page Up, End and Page Down go diagonally, and Enter works on one square."
     </p>
     <shortcuts.Sheet commands={commands}/>
     <footer><button class="primary" on.click={on.close()}>"Back to the ice"</button></footer>
