@@ -129,3 +129,28 @@ test "a camp doesn't score 0 while its last tent stands" {
   expect summer.stations.map(station => station.condition()) == [1, 0]
   expect summer.score() == 1
 }
+
+// Whether water could get from the corner of the map to the lab without crossing a bank.
+fn Summer.is_lab_exposed(self) -> Bool {
+  var reached = Set<Spot>(), edge: List<Spot> = [0]
+  while edge.pop() is some(spot) {
+    if reached.has(spot) or @glacier.cells[spot].is_bank() { continue }
+    reached.add(spot)
+    edge.extend(grid.patch(spot))
+  }
+
+  reached.has(@stations[0].spot)
+}
+
+// Draws a line of snow as the page does, from its first square and then on through the others.
+fn Summer.draw_bank(edit self, places: [Spot]) {
+  _ = @work(:snow, places[0], none)
+  for index in 1..places.size { _ = @work_along(:snow, places[index - 1], places[index]) }
+}
+
+test "a ring holds though both of its halves begin on a tent's corner" {
+  var summer = small_summer()
+  summer.draw_bank([at(7, 19), at(5, 21), at(5, 23), at(11, 23)])
+  summer.draw_bank([at(7, 19), at(9, 17), at(11, 17), at(11, 23)])
+  expect not summer.is_lab_exposed()
+}
