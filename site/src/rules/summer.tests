@@ -154,3 +154,23 @@ test "a ring holds though both of its halves begin on a tent's corner" {
   summer.draw_bank([at(7, 19), at(9, 17), at(11, 17), at(11, 23)])
   expect not summer.is_lab_exposed()
 }
+
+type Meters = Int where 1 <= it <= 4
+
+test "any ring round a tent holds, whichever way each side is drawn" (
+  reach: [Meters; 8],
+  is_reversed: [Bool; 4],
+) {
+  var summer = small_summer()
+  corners = [
+    at(8 - reach[0], 20 - reach[1]), at(8 + reach[2], 20 - reach[3]),
+    at(8 + reach[4], 20 + reach[5]), at(8 - reach[6], 20 + reach[7]),
+  ]
+  expect summer.is_lab_exposed()
+  for side in 0..4 {
+    ends = [corners[side], corners[(side + 1) % 4]]
+    summer.draw_bank(if is_reversed[side] { ends.reversed() } else { ends.list() })
+  }
+
+  expect not summer.is_lab_exposed()
+}
