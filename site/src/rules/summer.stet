@@ -160,22 +160,29 @@ pub fn Summer.work(edit self, tool: Tool, spot: Spot, behind: Spot?) -> Outcome 
 }
 
 pub fn Summer.is_occupied(self, spot: Spot) -> Bool {
+  @is_under_camp(spot) or @glacier.shafts.any(shaft => shaft.spot == spot)
+}
+
+fn Summer.is_under_camp(self, spot: Spot) -> Bool {
   @stations.any(station => station.stands_on(spot))
-    or @glacier.shafts.any(shaft => shaft.spot == spot)
 }
 
 // Carries a line on from one square to another, stepping over whatever stands in the way. A bank
-// that clips a tent bends round it, since a gap there would let the water in unseen.
+// that clips a tent, or starts on one, bends round it, since a gap there would let the water in
+// unseen.
 pub fn Summer.work_along(edit self, tool: Tool, from: Spot, to: Spot) -> List<Outcome> {
   claim old @crew.effort - @crew.effort == result.count(outcome => outcome == :done)
   claim result.has(:done) or identical(self, old self)
 
+  var spots = crew.line(tool, from, to)
+  if tool == :snow and to != from and @is_under_camp(from) { spots.insert(0, from) }
+
   var outcomes = List<Outcome>()
   var last = from
-  for spot in crew.line(tool, from, to) {
+  for spot in spots {
     behind = if @is_occupied(last) { none } else { some(last) }
     outcomes.push(@work(tool, spot, behind))
-    if tool == :snow and @stations.any(station => station.stands_on(spot)) {
+    if tool == :snow and @is_under_camp(spot) {
       for outside in grid.patch(spot) { outcomes.push(@work(:snow, outside, none)) }
     }
 
