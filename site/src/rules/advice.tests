@@ -20,3 +20,13 @@ test "a crew that's worn out isn't said to be able to work in the frost" {
   for _ in 0..weather.thawed_minutes { summer.advance() }
   expect advice(summer, Survey(summer)).starts_with("The crew is worn out.")
 }
+
+test "at any hour, the advice says that the crew is worn out just when it is" {
+  var summer = valley_summer(5)
+  if each(true, false) { wear_out(edit summer) }
+  for _ in 0..25 {
+    is_said = advice(summer, Survey(summer)).starts_with("The crew is worn out.")
+    expect (summer.minute, is_said) == (summer.minute, summer.crew.effort == 0)
+    for _ in 0..60 { summer.advance() }
+  }
+}
