@@ -9,12 +9,12 @@ pub fn advice(summer: Summer, survey: Survey) -> Text {
     return "Keep the camp dry for seven days. Red dots show where the ponds will spill, so drag from each pond to a dark shaft to scrape it a safer way."
   }
 
-  if weather.is_frozen(summer.minute) {
-    return "Everything is frozen until 04:00, but the crew can still work."
-  }
-
   if summer.crew.effort == 0 {
     return "The crew is worn out. They can do {crew.daily_effort} m more after each night."
+  }
+
+  if weather.is_frozen(summer.minute) {
+    return "Everything is frozen until 04:00, but the crew can still work."
   }
 
   if summer.stations.first_where(station => station.is_wet) is some(station) {
