@@ -15,3 +15,8 @@ test "every glacier begins with full ponds, and a dry camp that's clear of the s
     expect stations.count(other => other.stands_on(station.spot)) == 1
   }
 }
+
+test "a pond that's marked on the slope above its hollow still begins with water" {
+  Landscape { glacier, ponds, .. } = generate(each(976, 2590, 6150, 7748))
+  expect ponds.filter(pond => glacier.cells[pond.spot].water == 0) == []
+}
