@@ -6,6 +6,11 @@ test "a number always gives the same glacier" {
 test "every glacier begins with full ponds, and a dry camp that's clear of the shafts" (
   number: Int,
 ) {
+  check_layout(number)
+}
+
+// slow/glaciers.sh runs this on every glacier that a player can choose.
+fn check_layout(number: Int) {
   Landscape { glacier, ponds, stations } = generate(number)
   expect ponds.all(pond => glacier.cells[pond.spot].water > 0)
   expect glacier.shafts.all(shaft => glacier.cells[shaft.spot].water == 0)
