@@ -19,7 +19,7 @@ const middle = Point { x: F64(grid.columns) / 2.0, y: F64(grid.rows) / 2.0 }
 pub fn generate(number: Int) -> Landscape {
   var rng = random.new(number)
   turn = rng.float()
-  ponds = List.filled_by(pond_names.size, index => {
+  var ponds = List.filled_by(pond_names.size, index => {
     Pond { name: pond_names[index], spot: scatter(edit rng, turn + F64(index) / 6.0, 0.78) }
   })
 
@@ -37,8 +37,15 @@ pub fn generate(number: Int) -> Landscape {
   for index, (name, capacity) in sizes { glacier.open_shaft(name, mouths[index], capacity) }
 
   stations = pitch_camp(edit rng, turn)
-  for pond in ponds {
-    fill(edit glacier, pond, stations, percent: 65 + rng.below(30))
+  for edit pond in ponds {
+    percent = 65 + rng.below(30)
+    fill(edit glacier, pond, stations, percent)
+
+    // Once in a while a hollow is shifted so far that its pond is left on the slope above it.
+    if glacier.cells[pond.spot].water == 0 {
+      while glacier.downhill(pond.spot) is some(lower) { pond.spot = lower }
+      fill(edit glacier, pond, stations, percent)
+    }
   }
 
   Landscape { glacier, ponds, stations }
