@@ -1,4 +1,5 @@
 import ./fixtures { valley_summer }
+import ./landscape
 
 fn story(take summer: Summer, days: Int) -> List<Text> {
   var latest = Survey(summer), journal = Journal()
@@ -26,4 +27,11 @@ test "trouble that goes on is noted again the next day" {
   notes = story(valley_summer(5), 2)
   expect notes.count(note => note == "The Well is overwhelmed, and can take no more.") == 2
   expect notes.count(note => note == "The lab tent has been washed away.") == 1
+}
+
+test "rivers that run into a lake from opposite shores haven't captured each other" {
+  set_time_limit(120s)
+  notes = story(Summer(landscape.generate(1)), 3)
+  expect notes.count(note => note.contains("has spilled")) == 6
+  expect notes.filter(note => note.contains("captured")) == []
 }
