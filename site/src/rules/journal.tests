@@ -1,5 +1,6 @@
 import ./fixtures { valley_summer }
 import ./landscape
+import ./grid
 
 fn story(take summer: Summer, days: Int) -> List<Text> {
   var latest = Survey(summer), journal = Journal()
@@ -34,4 +35,38 @@ test "rivers that run into a lake from opposite shores haven't captured each oth
   notes = story(Summer(landscape.generate(1)), 3)
   expect notes.count(note => note.contains("has spilled")) == 6
   expect notes.filter(note => note.contains("captured")) == []
+}
+
+// The squares that a pond's water crosses before it meets another's, and isn't near its own pond.
+fn way_to_meeting(pond: Str, other: Str, summer: Summer) -> List<grid.Spot> {
+  [path, other_path] = [pond, other].map(name => {
+    source = summer.ponds.first_where(it => it.name == name) else panic("no such pond")
+    summer.course_from(source.spot).path
+  }) else panic("there are two")
+
+  meeting = path.find_where(spot => other_path.has(spot)) else panic("they never meet")
+  path[..meeting].filter(spot => grid.steps_between(spot, path[0]) > 8)
+}
+
+fn is_in_open_water(spot: grid.Spot, summer: Summer) -> Bool {
+  grid.patch(spot).flat_map(grid.patch).all(near => summer.glacier.cells[near].water >= 30)
+}
+
+test "on any glacier, rivers that capture each other have come to the fork as rivers" {
+  set_time_limit(5m)
+  var summer = Summer(landscape.generate(each(1..=6)))
+  var latest = Survey(summer), journal = Journal()
+  while not summer.is_over() {
+    for _ in 0..survey.interval { summer.advance() }
+    known = journal.notes.size
+    latest.repeat(summer)
+    journal.observe(summer, latest)
+    for note in journal.notes[known..] {
+      :captured(pond, by) = note.news else continue
+      ways = way_to_meeting(pond, by, summer) + way_to_meeting(by, pond, summer)
+      expect ways.filter(spot => is_in_open_water(spot, summer)) == []
+    }
+  }
+
+  expect journal.notes.any(note => note.news is :spilled(_))
 }
