@@ -1,5 +1,6 @@
 // The field notes, which tell the story of a summer from its surveys.
 import ./course { Course }
+import ./grid { Spot }
 import ./summer { Summer }
 import ./survey { Survey }
 import ./weather
@@ -77,11 +78,33 @@ fn is_tributary(course: Course, rival: Course, summer: Summer) -> Bool {
   rival_fork = rival.path.find(course.path[fork]) else return false
   if fork == 0 or fork + 3 >= course.path.size { return false }
 
-  // Courses also meet in a lake, but that's no capture.
+  // Courses also meet in a lake, or at its outlet, but that's no capture.
   meeting = summer.glacier.cells[course.path[fork]]
   if meeting.surface() > meeting.ice { return false }
+  if crosses_lake(course.path[..=fork], summer) or crosses_lake(rival.path[..=rival_fork], summer) {
+    return false
+  }
+
   brought = summer.glacier.cells[course.path[fork - 1]].carried
   river_liters <= brought < summer.glacier.cells[rival.path[max(rival_fork - 1, 0)]].carried
+}
+
+// A path's own pond doesn't count, and ends at the highest ice.
+fn crosses_lake(path: [Spot], summer: Summer) -> Bool {
+  var brim = 0
+  for index, spot in path {
+    if summer.glacier.cells[spot].ice > summer.glacier.cells[path[brim]].ice { brim = index }
+  }
+
+  path[brim..].any(spot => is_in_lake(spot, summer))
+}
+
+// A lake is this many millimeters deep over at least three meters by three.
+const lake_depth = 10
+
+fn is_in_lake(spot: Spot, summer: Summer) -> Bool {
+  grid.patch(spot)
+    .any(middle => grid.patch(middle).all(near => summer.glacier.cells[near].water >= lake_depth))
 }
 
 fn camp_news(summer: Summer, survey: Survey) -> List<News> {

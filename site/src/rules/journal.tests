@@ -1,4 +1,4 @@
-import ./fixtures { valley_summer }
+import ./fixtures { at, valley_summer }
 import ./landscape
 import ./grid
 
@@ -37,7 +37,16 @@ test "rivers that run into a lake from opposite shores haven't captured each oth
   expect notes.filter(note => note.contains("captured")) == []
 }
 
-// The squares that a pond's water crosses before it meets another's, and isn't near its own pond.
+test "a pond that's led into another's groove is captured" {
+  set_time_limit(120s)
+  var summer = Summer(landscape.generate(1))
+  _ = summer.work_along(:scrape, at(32, 6), at(47, 15))
+  _ = summer.work_along(:scrape, at(64, 11), at(41, 11))
+  expect story(summer, 2).filter(note => note.contains("captured"))
+    == ["Sapphire’s river has captured Teacup’s."]
+}
+
+// The squares that a pond's water crosses, once it's clear of the pond, until it meets another's.
 fn way_to_meeting(pond: Str, other: Str, summer: Summer) -> List<grid.Spot> {
   [path, other_path] = [pond, other].map(name => {
     source = summer.ponds.first_where(it => it.name == name) else panic("no such pond")
@@ -54,7 +63,7 @@ fn is_in_open_water(spot: grid.Spot, summer: Summer) -> Bool {
 
 test "on any glacier, rivers that capture each other have come to the fork as rivers" {
   set_time_limit(5m)
-  var summer = Summer(landscape.generate(each(1..=6)))
+  var summer = Summer(landscape.generate(each(1..=10)))
   var latest = Survey(summer), journal = Journal()
   while not summer.is_over() {
     for _ in 0..survey.interval { summer.advance() }
