@@ -16,8 +16,9 @@
 
 html, body, main { background: var(--night); color: var(--snow); font-variant-numeric: tabular-nums; }
 
-dialog, .toast { background: var(--panel); }
-dialog p { color: var(--snow); }
+dialog, .toast, #notices { background: var(--panel); }
+dialog p, #notices { color: var(--snow); }
+#notices button { background: none; }
 
 button:not(.primary, .danger) { background: var(--line); }
 button:not(.primary, .danger):hover { filter: brightness(1.15); }
