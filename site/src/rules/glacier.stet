@@ -3,8 +3,8 @@ import ./cell { Cell, liters_per_millimeter }
 import ./grid { Spot, spot_count }
 import ./laws {
   Flow, Pour, are_neighbors, capacity_at, fall, has_drained, has_flowed, has_melted, has_passed,
-  is_at_rest, is_below_source, is_made_of, is_pour, is_same_ice, is_unworked, is_water_still, slope,
-  swallowed_at,
+  has_run_if_it_could, is_steepest, is_full_pour, is_at_rest, is_below_source, is_made_of, is_pour,
+  is_same_ice, is_unworked, is_water_still, slope, swallowed_at,
 }
 import ./shaft { Shaft }
 
@@ -97,7 +97,7 @@ pub fn Glacier.downhill(self, from: Spot) -> Spot? {
 fn Glacier.pour(edit self, from: Spot, to: Spot, liters: Int) {
   proved require 0 < liters <= @cells[from].water
 
-  // Water moves toward a lower surface, and never so much of it that the two would change places.
+  // Water moves toward a lower surface, and at most enough of it to level the two.
   proved require @cells[to].surface() + liters <= @cells[from].surface() - liters
   proved require are_neighbors(from, to)
   claim is_pour(old self, self, from, to)
@@ -126,7 +126,10 @@ pub fn Glacier.flow(edit self) {
     invariant every spot in 0..spot_count {
       given = @cells[spot].carried - (old @cells)[spot].carried
       0 <= given <= (if spot < from { at_start[spot] } else { 0 })
+        and @cells[spot].received >= (old @cells)[spot].received
     }
+
+    invariant every spot in 0..from { has_run_if_it_could(old self, self, spot) }
 
     // The first pour shows that its square wasn't at rest, and later ones can't undo it.
     invariant if flow.pours.is_empty() {
@@ -136,13 +139,16 @@ pub fn Glacier.flow(edit self) {
       not is_at_rest(old self, first) and @cells[first].carried > (old @cells)[first].carried
     }
 
+    prove at_start[from] == (old @cells)[from].water <= @cells[from].water
     if at_start[from] == 0 { continue }
     to = @downhill(from) else continue
     drop = @cells[from].surface() - @cells[to].surface()
     liters = min(min(at_start[from], @cells[from].water), drop / 2)
     if liters > 0 {
       spec flow = Flow { pours: flow.pours + [Pour { from, to, before: self }] }
+      prove is_steepest(self, from, to)
       @pour(from, to, liters)
+      prove is_full_pour(old self, flow.pours[flow.pours.size - 1], self)
     }
   }
 }

@@ -109,11 +109,27 @@ pub spec fn is_pour(before: Glacier, after: Glacier, from: Spot, to: Spot) -> Bo
 pub spec data Pour { from: Spot, to: Spot, before: Glacier }
 pub spec data Flow { pours: List<Pour> }
 
-// Whether these pours, one after another, account for the whole of a change.
+// Whether these pours, one after another, account for the whole of a change, and each is a full
+// one by the steepest way.
 pub spec fn is_made_of(before: Glacier, after: Glacier, pours: [Pour]) -> Bool {
   last = pours.last() else return identical(after, before)
   is_made_of(before, last.before, pours[..pours.size - 1])
     and is_pour(last.before, after, last.from, last.to)
+    and is_steepest(last.before, last.from, last.to)
+    and is_full_pour(before, last, after)
+}
+
+// Whether no other neighbor lies more steeply below.
+pub spec fn is_steepest(glacier: Glacier, from: Spot, to: Spot) -> Bool {
+  every other in 0..spot_count {
+    if are_neighbors(from, other) { slope(glacier, from, other) <= slope(glacier, from, to) }
+  }
+}
+
+// Whether a pour moved all that its square held at the start, or half the fall if that's less.
+pub spec fn is_full_pour(start: Glacier, pour: Pour, after: Glacier) -> Bool {
+  after.cells[pour.from].carried - pour.before.cells[pour.from].carried
+    == min(start.cells[pour.from].water, fall(pour.before, pour.from, pour.to) / 2)
 }
 
 // Whether nothing has happened but pours.
@@ -152,12 +168,24 @@ pub spec fn gives_what_it_held(before: Glacier, after: Glacier, spot: Spot) -> B
   0 <= after.cells[spot].carried - before.cells[spot].carried <= before.cells[spot].water
 }
 
+// Whether a square has passed on some water, if it could. It may only wait because a neighbor has
+// just been filled from elsewhere.
+pub spec fn has_run_if_it_could(before: Glacier, after: Glacier, spot: Spot) -> Bool {
+  is_at_rest(before, spot)
+    or after.cells[spot].carried > before.cells[spot].carried
+    or any other in 0..spot_count {
+      are_neighbors(spot, other) and after.cells[other].received > before.cells[other].received
+    }
+}
+
 // Whether the water has run for a minute. Beside the rule are the harms that it's meant to prevent.
 pub spec fn has_flowed(before: Glacier, after: Glacier) -> Bool {
   is_all_pours(before, after)
     and runs_unless_at_rest(before, after)
     and every spot in 0..spot_count {
-      is_below_source(before, after, spot) and gives_what_it_held(before, after, spot)
+      is_below_source(before, after, spot)
+        and gives_what_it_held(before, after, spot)
+        and has_run_if_it_could(before, after, spot)
     }
 }
 
