@@ -62,6 +62,22 @@ pub spec fn is_worked_with(tool: Tool, before: Cell, after: Cell) -> Bool {
   }
 }
 
+// Whether a bed, if it has changed at all, has gone the way that this tool takes it.
+pub spec fn is_only_used(tool: Tool, before: Cell, after: Cell) -> Bool {
+  match tool {
+    :scrape => after.bed <= before.bed and after.packed == before.packed
+    :snow => after.bed >= before.bed and after.scraped == before.scraped
+  }
+}
+
+// Whether a square has been scraped or has a full bank, or else was too deep in water to scrape.
+pub spec fn is_served(tool: Tool, before: Cell, after: Cell) -> Bool {
+  match tool {
+    :scrape => after.bed < before.bed or before.water >= 70
+    :snow => after.bed >= after.ice + 150
+  }
+}
+
 // Where a tool is sure to make a difference. A groove may also be graded through deeper water.
 pub spec fn needs(tool: Tool, cell: Cell) -> Bool {
   match tool {

@@ -1,12 +1,12 @@
 // One game: a glacier and its camp, from the first thaw to the last frost.
 import ./camp { Station, has_soaked }
 import ./course { Course }
-import ./crew { Crew, Tool, is_worked_with, needs }
+import ./crew { Crew, Tool, is_only_used, is_served, is_worked_with, needs }
 import ./glacier { Glacier }
 import ./grid { Spot }
 import ./landscape { Landscape, Pond }
 import ./laws {
-  has_melted, has_thawed, is_confined_to, is_same_ice, is_unworked, is_water_still,
+  are_neighbors, has_melted, has_thawed, is_confined_to, is_same_ice, is_unworked, is_water_still,
   is_within_capacity,
 }
 import ./weather
@@ -55,6 +55,7 @@ pub type Summer {
 
 pub fn Summer.new(take landscape: Landscape) -> Summer {
   claim identical(result.glacier, old landscape.glacier) and result.minute == 0
+  claim identical(result.stations, old landscape.stations) and result.crew.effort == 80
 
   Landscape { glacier, ponds, stations } = take landscape
   Summer { glacier, ponds, stations }
@@ -174,20 +175,57 @@ pub fn Summer.work_along(edit self, tool: Tool, from: Spot, to: Spot) -> List<Ou
   claim old @crew.effort - @crew.effort == result.count(outcome => outcome == :done)
   claim result.has(:done) or identical(self, old self)
 
+  claim is_only_along(crew.line(tool, from, to), tool, old self, self)
+  claim has_no_gap(crew.line(tool, from, to), tool, old self, self)
+
   var spots = crew.line(tool, from, to)
+  spec line = spots
   if tool == :snow and to != from and @is_under_camp(from) { spots.insert(0, from) }
 
   var outcomes = List<Outcome>()
   var last = from
-  for spot in spots {
+  for index, spot in spots {
+    invariant is_only_along(line, tool, old self, self)
+    invariant has_no_gap(spots[..index], tool, old self, self)
+
     behind = if @is_occupied(last) { none } else { some(last) }
     outcomes.push(@work(tool, spot, behind))
     if tool == :snow and @is_under_camp(spot) {
-      for outside in grid.patch(spot) { outcomes.push(@work(:snow, outside, none)) }
+      for outside in grid.patch(spot) {
+        invariant is_only_along(line, tool, old self, self)
+        invariant has_no_gap(spots[..index + 1], tool, old self, self)
+
+        outcomes.push(@work(:snow, outside, none))
+      }
     }
 
     last = spot
   }
 
   outcomes
+}
+
+// Whether only this tool has been used, and only on free squares of the line, or beside the camp
+// as a bank bends.
+spec fn is_only_along(line: [Spot], tool: Tool, before: Summer, after: Summer) -> Bool {
+  every spot in 0..grid.spot_count {
+    is_only_used(tool, before.glacier.cells[spot], after.glacier.cells[spot])
+      and (not before.is_occupied(spot)
+        or identical(after.glacier.cells[spot], before.glacier.cells[spot]))
+      and (after.glacier.cells[spot].bed == before.glacier.cells[spot].bed
+        or line.has(spot)
+        or (tool == :snow and any near in 0..grid.spot_count {
+          are_neighbors(near, spot) and before.is_under_camp(near)
+        }))
+  }
+}
+
+// Whether a crew that could have gone on has served every free square of the line.
+spec fn has_no_gap(line: [Spot], tool: Tool, before: Summer, after: Summer) -> Bool {
+  if after.crew.effort > 0 and not before.is_over() {
+    every spot in line {
+      before.is_occupied(spot)
+        or is_served(tool, before.glacier.cells[spot], after.glacier.cells[spot])
+    }
+  }
 }
