@@ -10,6 +10,8 @@ import ./help { Help, Shortcut }
 import ./panels { Panels }
 import ./report { Report }
 import ./rules/advice { advice }
+import ./rules/camp { Station }
+import ./rules/landscape
 import ./rules/cell { Cell }
 import ./rules/glacier { Glacier }
 import ./rules/summer { Summer }
@@ -18,6 +20,10 @@ import ./toolbar { Toolbar }
 
 // No handler or task can get round the methods whose claims cover the water and the crew.
 claim never uses Summer.advance except [game.pass]
+claim never uses Glacier.melt except [summer.spread_melt, landscape.generate]
+claim never uses summer.spread_melt except [Summer.advance]
+claim never uses Glacier.open_shaft except [landscape.generate]
+claim never uses Station.soak except [Summer.advance]
 claim never uses Glacier.flow except [Summer.advance]
 claim never uses Glacier.drain except [Summer.advance]
 claim never uses Cell.release except [Glacier.pour, Glacier.drain]

@@ -59,7 +59,7 @@ pub fn Station.soak(edit self, glacier: Glacier) {
   @is_wet = depth >= harmful_depth and @damage < ruin
 }
 
-// Whether a station has been harmed if there's 8 mm of water under it, and has been spared if not.
+// Whether a station is harmed and flagged if there's 8 mm of water under it, and is spared if not.
 pub spec fn has_soaked(before: Station, after: Station, glacier: Glacier) -> Bool {
   is_flooded = any spot in 0..grid.spot_count {
     (spot == before.spot or are_neighbors(before.spot, spot)) and glacier.cells[spot].water >= 8
@@ -67,8 +67,10 @@ pub spec fn has_soaked(before: Station, after: Station, glacier: Glacier) -> Boo
 
   after.kind == before.kind
     and after.spot == before.spot
+    and after.is_wet == (is_flooded and after.damage < ruin)
     and if is_flooded and before.damage < ruin {
-      after.damage > before.damage
+      // However deep the water is, a sound station lasts 20 hours in it.
+      after.damage > before.damage and (after.damage - before.damage) * 20 * 60 <= ruin
     } else {
       after.damage == before.damage
     }

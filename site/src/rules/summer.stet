@@ -120,6 +120,14 @@ const scatter_stride = 1787
 fn spread_melt(edit glacier: Glacier, ponds: [Pond], stations: [Station], liters: Int) {
   claim has_melted(old glacier, glacier, max(liters, 0))
 
+  // Water has to run to the camp. None appears under it, or inside a bank that's close round it.
+  claim every spot in 0..grid.spot_count {
+    if stations.any(station => grid.steps_between(station.spot, spot) <= 2)
+        and not ponds.any(pond => pond.spot == spot) {
+      glacier.cells[spot].water == (old glacier).cells[spot].water
+    }
+  }
+
   for _ in 0..liters {
     turn = glacier.melted / 8
     on_ice = turn * scatter_stride % grid.spot_count
