@@ -11,9 +11,9 @@ import ./panels { Panels }
 import ./report { Report }
 import ./rules/advice { advice }
 import ./rules/camp { Station }
-import ./rules/landscape
 import ./rules/cell { Cell }
 import ./rules/glacier { Glacier }
+import ./rules/landscape
 import ./rules/summer { Summer }
 import ./stage { Stage }
 import ./toolbar { Toolbar }

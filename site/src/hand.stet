@@ -92,7 +92,8 @@ pub fn press_enter() {
   @is_keying_line = true
 }
 
-// The arrows move the cursor, and draw while Shift is held. So do the corners of a number pad.
+// The arrows move the cursor, and draw while Shift is held. The keys that go diagonally are those
+// at the corners of a number pad.
 pub fn press_key(event: KeyEvent) {
   (across, down) = match event.key {
     "ArrowLeft" => (-1, 0)

@@ -3,8 +3,8 @@ import ./cell { Cell, liters_per_millimeter }
 import ./grid { Spot, spot_count }
 import ./laws {
   Flow, Pour, are_neighbors, capacity_at, fall, has_drained, has_flowed, has_melted, has_passed,
-  has_run_if_it_could, is_steepest, is_full_pour, is_at_rest, is_below_source, is_made_of, is_pour,
-  is_same_ice, is_unworked, is_water_still, slope, swallowed_at,
+  has_run_if_it_could, is_at_rest, is_below_source, is_full_pour, is_made_of, is_pour, is_same_ice,
+  is_steepest, is_unworked, is_water_still, slope, swallowed_at,
 }
 import ./shaft { Shaft }
 
