@@ -2,6 +2,7 @@
 import ./glacier { Glacier }
 import ./grid { Spot }
 import ./camp { Station }
+import ./crew { Tool }
 import ./landscape { Landscape, Pond }
 import ./summer { Summer }
 
@@ -27,4 +28,24 @@ pub fn valley_summer(capacity: Size) -> Summer {
     Pond { name: "Lower", spot: at(15, 10) },
   ]
   Summer(Landscape { glacier, ponds, stations: [Station(:lab, at(82, 10))] })
+}
+
+// On the first glacier, these lead each pond to its nearest shaft.
+pub const six_grooves: List<((Int, Int), (Int, Int))> = [
+  ((32, 6), (47, 15)), ((64, 11), (47, 15)), ((73, 30), (54, 37)), ((52, 49), (54, 37)),
+  ((18, 44), (24, 31)), ((10, 20), (24, 31)),
+]
+
+// Draws a line as the page does, from its first square and then on through the others.
+pub fn draw_line(edit summer: Summer, tool: Tool, places: [(Int, Int)]) {
+  spots = places.map(((column, row)) => at(column, row))
+  _ = summer.work(tool, spots[0], none)
+  for index in 1..spots.size { _ = summer.work_along(tool, spots[index - 1], spots[index]) }
+}
+
+pub fn grooved_summer() -> Summer {
+  var summer = Summer(landscape.generate(1))
+  for (from, to) in six_grooves { draw_line(edit summer, :scrape, [from, to]) }
+
+  summer
 }
