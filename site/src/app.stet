@@ -14,12 +14,13 @@ import ./rules/camp { Station }
 import ./rules/cell { Cell }
 import ./rules/glacier { Glacier }
 import ./rules/landscape
+import ./rules/outlook
 import ./rules/summer { Summer }
 import ./stage { Stage }
 import ./toolbar { Toolbar }
 
 // No handler or task can get round the methods whose claims cover the water and the crew.
-claim never uses Summer.advance except [game.pass]
+claim never uses Summer.advance except [game.pass, outlook.foresee]
 claim never uses Glacier.melt except [summer.spread_melt, landscape.generate]
 claim never uses summer.spread_melt except [Summer.advance]
 claim never uses Glacier.open_shaft except [landscape.generate]

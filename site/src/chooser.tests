@@ -1,5 +1,5 @@
 import test_tabs { css, wait }
-import ./playing { color, draw, effort, is_water, open_game, sapphire }
+import ./playing { color, draw, effort, is_water, open_game, sapphire, wait_for_outlook }
 
 with test_tabs
 
@@ -22,6 +22,7 @@ test "an address that names no glacier opens the first" {
 test "starting over asks first, and then leaves nothing of the old summer" {
   set_time_limit(120s)
   tab = open_game("/?glacier=1")
+  wait_for_outlook(tab)
   fresh = tab.screen()
   draw(tab, [sapphire, (47.5, 6.5)])
   tab.click("Start the thaw")

@@ -15,6 +15,7 @@ const minutes_per_second = 36.0
 const glacier_count = 9999
 
 pub var number = number_in_address()
+pub var summers_begun = 1
 pub var season = Summer(landscape.generate(@number))
 pub var water = Ripples(@season.glacier)
 pub var latest = Survey(@season)
@@ -77,6 +78,7 @@ pub action travel(choice: Int) {
 
 fn begin(choice: Int) {
   @number = choice
+  @summers_begun += 1
   @season = Summer(landscape.generate(choice))
   @water = Ripples(@season.glacier)
   @latest = Survey(@season)

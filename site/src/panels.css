@@ -19,6 +19,12 @@ progress { grid-column: 1 / -1; height: 4px; }
 
 .camp { --bar: #6fd6a8; }
 .camp small { color: var(--alarm); }
+
+/* A line is kept for the warnings, so that the list doesn't jump whenever they're renewed. */
+.camp ul { gap: 2px; }
+.warnings { grid-column: 1 / -1; display: flex; flex-wrap: wrap; gap: 0 10px; min-height: 1lh; margin: 0; }
+.warnings, em { color: var(--sun); font: 0.75rem / 1.3 var(--font-sans); }
+
 .alarm { --bar: var(--alarm); color: var(--alarm); }
 .lost span { color: var(--faint); text-decoration: line-through; }
 

@@ -1,7 +1,9 @@
 // The figures beside the ice.
+import ./ahead
 import ./chooser { Chooser }
 import ./game
 import ./rules/camp { Station }
+import ./rules/outlook { Warning }
 import ./rules/weather
 
 pub view Panels() {
@@ -16,7 +18,7 @@ pub view Panels() {
 
 view Camp() {
   <section class="camp">
-    <h2>"Camp"</h2>
+    <h2>"Camp" <small>{outlook_status()}</small></h2>
     <ul>
       for index, station in game.season.stations key index {
         threats = game.latest.feeders(:station(index), game.season)
@@ -29,10 +31,24 @@ view Camp() {
             max="100"
             value={station.condition()}
           ></progress>
+          <Warnings warning={ahead.warnings[index]}/>
         </li>
       }
     </ul>
   </section>
+}
+
+fn outlook_status() -> Text {
+  if game.season.is_over() { return "" }
+  end = ahead.current?.end() else return "working out the outlook…"
+  "outlook to {weather.date_and_time(end)}"
+}
+
+view Warnings(warning: Warning) {
+  <p class="warnings">
+    if warning.flood is some(minute) { <em>"floods {weather.date_and_time(minute)} "</em> }
+    if warning.loss is some(minute) { <em>"washed away {weather.date_and_time(minute)}"</em> }
+  </p>
 }
 
 fn trouble(station: Station, threats: [Text]) -> Text {

@@ -1,5 +1,6 @@
 // Steps and readings that the page tests share. Places are given in meters.
-import test_tabs { BrowserTab, TestColor, css, open_tab, role, wait }
+import test_tabs { BrowserTab, TestColor, becomes_true, css, open_tab, role, wait }
+import ./rules/fixtures { six_grooves }
 import ./rules/grid { Spot }
 
 // Some of the first glacier's ponds and shafts.
@@ -30,6 +31,16 @@ pub fn draw(tab: BrowserTab, places: [(F64, F64)]) {
   for place in places[1..] { point(tab, place) }
   tab.pointer_up()
 }
+
+fn middle(square: (Int, Int)) -> (F64, F64) { (F64(square.0) + 0.5, F64(square.1) + 0.5) }
+
+pub fn draw_six_grooves(tab: BrowserTab) {
+  for (from, to) in six_grooves { draw(tab, [middle(from), middle(to)]) }
+}
+
+pub fn is_working_out(tab: BrowserTab) -> Bool { tab.has_text(css(".camp h2"), "working out") }
+
+pub fn wait_for_outlook(tab: BrowserTab) { expect becomes_true(2s, () => not is_working_out(tab)) }
 
 pub fn color(tab: BrowserTab, place: (F64, F64)) -> TestColor {
   wait(500ms)
