@@ -1,4 +1,4 @@
-import test_tabs { BrowserTab, css, wait }
+import test_tabs { BrowserTab, becomes_true, css, wait }
 import ./playing { draw, draw_six_grooves, effort, is_working_out, open_game, wait_for_outlook }
 
 with test_tabs
@@ -68,17 +68,11 @@ test "a flood comes when it was foretold, and losses come into view at the thaw 
   wait(16s)
   tab.click("Fast")
 
-  // A frame is then a minute at most, so none is skipped.
-  expect clock(tab) == "Day 2, 18:20"
-  tab.set_frame_rate(40)
-  while tab.count(css(".camp .alarm")) == 0 {
-    expect listed(tab).has("Bunk tent: floods Day 2, 18:50")
-    wait(25ms)
-  }
-
+  // A frame is then nine minutes, and the flood begins at 18:59.
+  expect listed(tab).has("Bunk tent: floods Day 2, 18:50")
+  expect becomes_true(2s, () => tab.count(css(".camp .alarm")) > 0)
   expect clock(tab) == "Day 2, 18:50" and tab.texts(css(".camp .alarm span")) == ["Bunk tent"]
   expect listed(tab) == ["Mess tent: floods Day 2, 23:00"]
-  tab.set_frame_rate(4)
   while not clock(tab).starts_with("Day 3") {
     expect not tab.has_text(css(".camp"), "washed away")
     wait(250ms)

@@ -124,23 +124,31 @@ task run_clock {
     last_frame = now
     due += seconds * minutes_per_second * (if @is_fast { 4.0 } else { 1.0 })
     minutes = due.floor().to_int_clamped()
-    due -= F64(minutes)
-    if minutes > 0 { pass(minutes) }
+    if minutes > 0 { due -= F64(pass(minutes)) }
   }
 }
 
-fn pass(minutes: Int) {
+// Returns how many of the minutes have passed. It stops at a station's first flood and at its loss,
+// so that even a slow screen shows those at the times that the outlook gave.
+fn pass(minutes: Int) -> Int {
   claim never uses Summer.work
 
-  for _ in 0..minutes {
-    if @season.is_over() { break }
+  before = camp_state()
+  var passed = 0
+  while passed < minutes and not @season.is_over() and camp_state() == before {
     @season.advance()
+    passed += 1
     if @season.minute % survey.interval == 0 {
       @latest.repeat(@season)
       @diary.observe(@season, @latest)
     }
   }
 
-  @water.follow(@season.glacier, minutes)
+  @water.follow(@season.glacier, passed)
   if @season.is_over() { records.remember(@number, @season.score()) }
+  passed
+}
+
+fn camp_state() -> List<(Bool, Bool)> {
+  @season.stations.map(station => (station.damage > 0, station.is_lost()))
 }
