@@ -40,8 +40,10 @@ test "work that's done while an outlook is being worked out is in the one that's
   wait(each(100ms, 190ms))
   expect is_working_out(tab)
   draw_six_grooves(tab)
+  expect not tab.has_text(css(".advice"), "floods")
   wait_for_outlook(tab)
   expect listed(tab) == ["Mess tent: floods Day 2, 23:00", "Bunk tent: floods Day 2, 18:50"]
+  expect tab.has_text(css(".advice"), "The bunk tent floods Day 2, 18:50. Every pond has a shaft.")
 }
 
 test "a new summer has an outlook of its own, though it's the same day and no work was done" {

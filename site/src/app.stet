@@ -3,6 +3,7 @@ import widgets/dialog
 import widgets/shortcuts
 import widgets/toasts
 import widgets/tooltips
+import ./ahead
 import ./calendar { Calendar }
 import ./game
 import ./hand
@@ -76,5 +77,7 @@ view Page() {
 view Field() {
   <Toolbar/>
   <Stage key={game.number}/>
-  <p class="advice" role="status"><Icon name={icons.radio}/>{advice(game.season, game.latest)}</p>
+  <p class="advice" role="status">
+    <Icon name={icons.radio}/>{advice(game.season, game.latest, ahead.warnings)}
+  </p>
 }
