@@ -1,8 +1,12 @@
-// The outlook for the summer that's being played. Nothing here can change that summer.
+// The outlook for the summer that's being played, and the hour of it that's on show.
 import worker
 import ./game
+import ./hand
 import ./rules/outlook { Outlook, Snapshot, Warning }
+import ./rules/summer { Summer }
+import ./rules/survey { Survey }
 import ./rules/weather
+import ./shapes/ripples { Ripples }
 
 // An outlook is good for one summer, until there's more work or the next 04:00.
 data Basis { summer: Int, marks: Int, day: Int }
@@ -22,9 +26,47 @@ pub live current: Outlook? = if @finished is some((made_for, found)) and made_fo
   none
 }
 
-// There's one for each station.
+// The minute that the slider has been moved to, if it has since it was opened.
+var chosen: Int? = none
+
+live stop: Snapshot? = if game.is_looking and @current is some(found) {
+  minute = @chosen else found.opening_stop(game.season.minute)
+  found.stops.first_where(stop => stop.summer.minute == minute)
+} else {
+  none
+}
+
+// The page shows these. They're the present's, unless `is_foreseen`.
+pub live is_foreseen = @stop is not none
+pub live season: Summer = @stop?.summer else game.season
+pub live latest: Survey = @stop?.survey else game.latest
+pub live water: Ripples = if @is_foreseen { foreseen_water() } else { game.water }
+
+// There's one for each station, with what's still to come after the time on show.
 pub live warnings: List<Warning> =
-  @current?.warnings(game.season.minute) else game.season.stations.map(_ => Warning {})
+  @current?.warnings(@season.minute) else @season.stations.map(_ => Warning {})
+
+// Carries the picture's averages on from the present, a stop at a time.
+fn foreseen_water() -> Ripples {
+  var ripples = game.water, minute = game.season.minute
+  for later in @current?.stops else [] {
+    if minute < later.summer.minute <= @season.minute {
+      ripples.follow(later.summer.glacier, later.summer.minute - minute)
+      minute = later.summer.minute
+    }
+  }
+
+  ripples
+}
+
+pub fn toggle_looking() {
+  if game.is_looking { return game.stop_looking() }
+  hand.let_go()
+  @chosen = none
+  game.look_ahead()
+}
+
+pub fn choose_hour(hour: Int) { @chosen = hour * 60 }
 
 task renew {
   run while not game.season.is_over()

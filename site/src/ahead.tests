@@ -1,5 +1,7 @@
 import test_tabs { BrowserTab, becomes_true, css, wait }
-import ./playing { draw, draw_six_grooves, effort, is_working_out, open_game, wait_for_outlook }
+import ./playing {
+  clock, draw, draw_six_grooves, effort, is_working_out, open_game, wait_for_outlook,
+}
 
 with test_tabs
 
@@ -58,8 +60,6 @@ test "a new summer has an outlook of its own, though it's the same day and no wo
   wait_for_outlook(tab)
   expect listed(tab) == without_work
 }
-
-fn clock(tab: BrowserTab) -> Text { tab.texts(css(".clock")).join("") }
 
 test "a flood comes when it was foretold, and losses come into view at the thaw of day 3" {
   set_time_limit(5m)

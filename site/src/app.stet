@@ -17,6 +17,7 @@ import ./rules/glacier { Glacier }
 import ./rules/landscape
 import ./rules/outlook
 import ./rules/summer { Summer }
+import ./slider { Slider }
 import ./stage { Stage }
 import ./toolbar { Toolbar }
 
@@ -45,6 +46,8 @@ fn run(shortcut: Shortcut) {
     :snow => hand.choose(:snow)
     :pause => game.toggle_running()
     :speed => game.toggle_speed()
+    :look => ahead.toggle_looking()
+    :present => game.stop_looking()
     :help => {
       game.pause()
       @shows_help = true
@@ -55,7 +58,12 @@ fn run(shortcut: Shortcut) {
 view Page() {
   var listener = shortcuts.Listener()
 
-  <main class="dark" on.keydown={if @listener.press(event, help.commands) is some(id) { run(id) }}>
+  fn press(event: KeyEvent) {
+    shortcut = @listener.press(event, help.commands) else return
+    if not (shortcut == :look and event.repeat) { run(shortcut) }
+  }
+
+  <main class="dark" on.keydown={press(event)}>
     <header>
       <h1>"Rivers on the Ice"</h1>
       <button class="icon" aria-label="How to play" data-tip="How to play" on.click={run(:help)}>
@@ -77,7 +85,14 @@ view Page() {
 view Field() {
   <Toolbar/>
   <Stage key={game.number}/>
-  <p class="advice" role="status">
-    <Icon name={icons.radio}/>{advice(game.season, game.latest, ahead.warnings)}
-  </p>
+  <div class="bar" class.looking={game.is_looking}>
+    if game.is_looking and ahead.current is some(found) { <Slider end={found.end()}/> }
+    <p class="advice" role="status"><Icon name={icons.radio}/>{message()}</p>
+  </div>
+}
+
+fn message() -> Text {
+  if not game.is_looking { return advice(game.season, game.latest, ahead.warnings) }
+  if not ahead.is_foreseen { return "Working out the outlook…" }
+  "Looking ahead. This hasn’t happened yet, but will if the crew does nothing more."
 }

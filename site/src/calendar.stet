@@ -1,5 +1,6 @@
 // The clock, and the week's forecast.
 import icons { Icon }
+import ./ahead
 import ./game
 import ./rules/summer
 import ./rules/weather { Sky, minutes_per_day }
@@ -7,7 +8,10 @@ import ./rules/weather { Sky, minutes_per_day }
 pub view Calendar() {
   live today = weather.day_of(game.season.minute)
 
-  <p class="clock">{weather.date_and_time(game.season.minute)}</p>
+  <p class="clock" class.foreseen={ahead.is_foreseen}>
+    if ahead.is_foreseen { <small>"Foreseen "</small> }
+    {weather.date_and_time(ahead.season.minute)}
+  </p>
   <div class="forecast">
     <small>"Each pond’s peak melt, in liters a minute"</small>
     <ol aria-label="Forecast">

@@ -14,15 +14,21 @@ import ./shapes/ripples { Ripples }
 const minutes_per_second = 36.0
 const glacier_count = 9999
 
+// The clock stands still while the player looks ahead.
+type Mode = paused | running | looking
+
 pub var number = number_in_address()
 pub var summers_begun = 1
 pub var season = Summer(landscape.generate(@number))
 pub var water = Ripples(@season.glacier)
 pub var latest = Survey(@season)
 pub var diary = Journal()
-pub var is_running = false
+var mode = Mode.paused
 pub var is_fast = false
 var is_map_saved = false
+
+pub live is_running = @mode == :running
+pub live is_looking = @mode == :looking
 
 // A gauge keeps to its shaft's capacity only if the surveys are taken on time.
 tested claim every index, shaft in @season.glacier.shafts {
@@ -83,17 +89,32 @@ fn begin(choice: Int) {
   @water = Ripples(@season.glacier)
   @latest = Survey(@season)
   @diary = Journal()
-  @is_running = false
+  @mode = :paused
   @is_fast = false
   @is_map_saved = false
   router.replace("?glacier={choice}")
 }
 
-pub fn toggle_running() { @is_running = not @is_running }
-pub fn pause() { @is_running = false }
+pub fn toggle_running() {
+  @mode = if @is_running { :paused } else { :running }
+}
+
+pub fn pause() {
+  if @is_running { @mode = :paused }
+}
+
+pub fn look_ahead() {
+  if not @season.is_over() { @mode = :looking }
+}
+
+pub fn stop_looking() {
+  if @is_looking { @mode = :paused }
+}
+
 pub fn toggle_speed() { @is_fast = not @is_fast }
 
 pub fn begin_line(tool: Tool, spot: Spot) {
+  if @is_looking { return }
   outcome = @season.work(tool, spot, none)
   if outcome == :occupied {
     toasts.show("The crew can’t work on a shaft, or under the camp.")
@@ -104,6 +125,7 @@ pub fn begin_line(tool: Tool, spot: Spot) {
 }
 
 pub fn extend_line(tool: Tool, from: Spot, to: Spot) {
+  if @is_looking { return }
   after_work(@season.work_along(tool, from, to))
 }
 

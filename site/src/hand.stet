@@ -13,6 +13,9 @@ var drag: Drag? = none
 // Whether the last key drew, so that the next one carries on its line.
 var is_keying_line = false
 
+// Whether the last key that was pressed brought back the present, so that it's no use held down.
+var is_key_spent = false
+
 pub fn choose(choice: Tool) {
   @tool = choice
   let_go()
@@ -27,6 +30,7 @@ fn is_stray(event: PointerEvent) -> Bool { @drag is some(held) and held.pointer 
 
 pub fn press(event: PointerEvent) {
   if event.button != 0 or is_stray(event) { return }
+  if game.is_looking { return game.stop_looking() }
   spot = grid.nearest(point_of(event))
   @cursor = spot
   @drag = Drag { pointer: event.id, last: spot }
@@ -87,6 +91,7 @@ fn keyed_spot() -> Spot { @cursor else game.season.ponds[0].spot }
 
 // Works on the cursor's square alone, as a click does.
 pub fn press_enter() {
+  if game.is_looking { return game.stop_looking() }
   @cursor = keyed_spot()
   game.begin_line(@tool, keyed_spot())
   @is_keying_line = true
@@ -108,6 +113,8 @@ pub fn press_key(event: KeyEvent) {
   }
 
   event.prevent_default()
+  @is_key_spent = event.shift and (game.is_looking or (@is_key_spent and event.repeat))
+  if @is_key_spent { return game.stop_looking() }
   from = keyed_spot()
   to = grid.beside(from, across, down) else return
   if event.shift {

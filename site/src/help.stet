@@ -2,13 +2,15 @@
 import widgets/dialog
 import widgets/shortcuts { Command }
 
-pub type Shortcut = scrape | snow | pause | speed | help
+pub type Shortcut = scrape | snow | pause | speed | look | present | help
 
 pub const commands: List<Command<Shortcut>> = [
   Command { id: :scrape, label: "Scrape", keys: "1" },
   Command { id: :snow, label: "Pack snow", keys: "2" },
   Command { id: :pause, label: "Pause or resume", keys: "p" },
   Command { id: :speed, label: "Change speed", keys: "f" },
+  Command { id: :look, label: "Look ahead", keys: "l" },
+  Command { id: :present, label: "Back to the present", keys: "escape" },
   Command { id: :help, label: "How to play", keys: "?" },
 ]
 
@@ -26,6 +28,10 @@ pub view Help(on.close) {
     <p>
       <strong>"Shafts"</strong>
       " have limits. “Straw 5/7” is swallowing 5 liters a minute, and can take 7. Compare that with the forecast, and mind the heat wave on day 6."
+    </p>
+    <p>
+      <strong>"Look ahead"</strong>
+      " to see what will happen if the crew does nothing more. The Camp list says when each tent or instrument will flood."
     </p>
     <p>
       "You can work while the game is paused. On the ice, the arrow keys move the cursor, and Shift makes them draw. Home, Page Up, End and Page Down go diagonally, and Enter works on one square."

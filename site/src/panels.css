@@ -1,6 +1,8 @@
 aside { display: flex; flex-direction: column; gap: 8px; font-size: 0.85rem; }
 section { padding: 9px 14px 11px; border-radius: 12px; background: var(--panel); }
 
+.foreseen { outline: 2px dashed var(--sun); outline-offset: -2px; }
+
 h2 {
   display: flex;
   justify-content: space-between;
@@ -18,11 +20,11 @@ ul small { overflow: hidden; text-overflow: ellipsis; white-space: nowrap; }
 progress { grid-column: 1 / -1; height: 4px; }
 
 .camp { --bar: #6fd6a8; }
-.camp small { color: var(--alarm); }
+.camp li small { color: var(--alarm); }
 
-/* A line is kept for the warnings, so that the list doesn't jump whenever they're renewed. */
-.camp ul { gap: 2px; }
-.warnings { grid-column: 1 / -1; display: flex; flex-wrap: wrap; gap: 0 10px; min-height: 1lh; margin: 0; }
+/* A row keeps room for its warnings, so that the list doesn't jump whenever they're renewed. */
+.camp li { align-content: start; min-height: 2.6rem; }
+.warnings { grid-column: 1 / -1; display: flex; flex-wrap: wrap; gap: 0 10px; margin: 0; }
 .warnings, em { color: var(--sun); font: 0.75rem / 1.3 var(--font-sans); }
 
 .alarm { --bar: var(--alarm); color: var(--alarm); }

@@ -16,22 +16,26 @@ pub view Panels() {
   </aside>
 }
 
+fn title(name: Str) -> Text {
+  if ahead.is_foreseen { "{name}, foreseen" } else { name }
+}
+
 view Camp() {
-  <section class="camp">
-    <h2>"Camp" <small>{outlook_status()}</small></h2>
+  <section class="camp" class.foreseen={ahead.is_foreseen}>
+    <h2>{title("Camp")} <small>{outlook_status()}</small></h2>
     <ul>
-      for index, station in game.season.stations key index {
-        threats = game.latest.feeders(:station(index), game.season)
+      for index, station in ahead.season.stations key index {
+        threats = ahead.latest.feeders(:station(index), ahead.season)
         <li class.alarm={station.is_wet} class.lost={station.is_lost()}>
           <span>{station.kind.label}</span>
           <small>{trouble(station, threats)}</small>
           <b>"{station.condition()}%"</b>
+          <Warnings warning={ahead.warnings[index]}/>
           <progress
             aria-label={station.kind.label}
             max="100"
             value={station.condition()}
           ></progress>
-          <Warnings warning={ahead.warnings[index]}/>
         </li>
       }
     </ul>
@@ -40,6 +44,7 @@ view Camp() {
 
 fn outlook_status() -> Text {
   if game.season.is_over() { return "" }
+  if ahead.is_foreseen { return weather.date_and_time(ahead.season.minute) }
   end = ahead.current?.end() else return "working out the outlook…"
   "outlook to {weather.date_and_time(end)}"
 }
@@ -62,14 +67,14 @@ fn trouble(station: Station, threats: [Text]) -> Text {
 }
 
 view Shafts() {
-  <section class="shafts">
-    <h2>"Shafts" <small>"liters a minute"</small></h2>
+  <section class="shafts" class.foreseen={ahead.is_foreseen}>
+    <h2>{title("Shafts")} <small>"liters a minute"</small></h2>
     <ul>
-      for index, shaft in game.season.glacier.shafts key index {
-        reading = game.latest.readings[index]
+      for index, shaft in ahead.season.glacier.shafts key index {
+        reading = ahead.latest.readings[index]
         <li class.alarm={reading.is_overwhelmed}>
           <span>{shaft.name}</span>
-          <small>{game.latest.feeders(:shaft(index), game.season).join(", ")}</small>
+          <small>{ahead.latest.feeders(:shaft(index), ahead.season).join(", ")}</small>
           <b>"{reading.intake} of {shaft.capacity}"</b>
           <progress aria-label={shaft.name} max={shaft.capacity} value={reading.intake}></progress>
         </li>
@@ -79,12 +84,12 @@ view Shafts() {
 }
 
 view Budget() {
-  <section class="budget">
-    <h2>"Water" <small>"liters"</small></h2>
+  <section class="budget" class.foreseen={ahead.is_foreseen}>
+    <h2>{title("Water")} <small>"liters"</small></h2>
     <dl>
-      <div><dt>"melted"</dt><dd>{game.season.glacier.melted.with_commas()}</dd></div>
-      <div><dt>"= on the ice"</dt><dd>{game.season.glacier.stored().with_commas()}</dd></div>
-      <div><dt>"+ drained"</dt><dd>{game.season.glacier.drained().with_commas()}</dd></div>
+      <div><dt>"melted"</dt><dd>{ahead.season.glacier.melted.with_commas()}</dd></div>
+      <div><dt>"= on the ice"</dt><dd>{ahead.season.glacier.stored().with_commas()}</dd></div>
+      <div><dt>"+ drained"</dt><dd>{ahead.season.glacier.drained().with_commas()}</dd></div>
     </dl>
   </section>
 }

@@ -42,6 +42,8 @@ pub fn is_working_out(tab: BrowserTab) -> Bool { tab.has_text(css(".camp h2"), "
 
 pub fn wait_for_outlook(tab: BrowserTab) { expect becomes_true(2s, () => not is_working_out(tab)) }
 
+pub fn clock(tab: BrowserTab) -> Text { tab.texts(css(".clock")).join("") }
+
 pub fn color(tab: BrowserTab, place: (F64, F64)) -> TestColor {
   wait(500ms)
   (x, y) = pixels(tab, place)

@@ -29,3 +29,20 @@ canvas {
 }
 
 .cursor.snow { width: 2.1cqw; background: rgb(255 255 255 / 0.7); }
+
+.frame {
+  position: absolute;
+  inset: 0;
+  border: max(4px, 0.8cqw) solid;
+  border-image: repeating-linear-gradient(45deg, var(--sun) 0 8px, var(--night) 0 16px) 8;
+  pointer-events: none;
+}
+
+.frame b {
+  position: absolute;
+  padding: 0 0.5em;
+  border-end-end-radius: 0.6em;
+  background: var(--sun);
+  color: var(--night);
+  font-size: max(10px, 2cqw);
+}

@@ -1,5 +1,6 @@
 // The view of the ice.
 import browser
+import ./ahead
 import ./game
 import ./hand
 import ./labels { Labels }
@@ -8,6 +9,7 @@ import ./paint/ice
 import ./paint/scene
 import ./pin { Pin }
 import ./rules/grid { columns, rows }
+import ./rules/weather
 
 // The canvases have about as many pixels as the screen gives them.
 var pixels_per_meter = 10
@@ -22,6 +24,7 @@ fn follow_size(stage: HTMLElement) {
 pub view Stage() {
   live width = columns * @pixels_per_meter
   live height = rows * @pixels_per_meter
+  live time = weather.date_and_time(ahead.season.minute)
 
   // A new size wipes a canvas, so it's the key that has the bare ice painted afresh. The other
   // canvas has to stay, since it may have the focus.
@@ -37,7 +40,7 @@ pub view Stage() {
       width={@width}
       height={@height}
       role="img"
-      aria-label="The ice"
+      aria-label={if ahead.is_foreseen { "The ice, as foreseen for {@time}" } else { "The ice" }}
       tabindex="0"
       on.pointerdown={hand.press(event)}
       on.pointermove={hand.move(event)}
@@ -50,6 +53,7 @@ pub view Stage() {
       on.keydown.space.prevent={game.toggle_running()}
       on.mount={await animate(element)}
     ></canvas>
+    if ahead.is_foreseen { <div class="frame"><b>"Foreseen"</b></div> }
     <Labels/>
     if hand.cursor is some(spot) {
       <Pin spot={spot}><div class="cursor {hand.tool.name}"></div></Pin>
@@ -67,7 +71,7 @@ fn animate(canvas: HTMLCanvasElement) {
   hand.let_go()
   loop {
     pen = brush.pen_for(canvas) else return
-    scene.paint(pen, game.season, game.water, game.latest.courses)
+    scene.paint(pen, ahead.season, ahead.water, ahead.latest.courses)
     painted = @version
     await until @version != painted
     await next_draw()  // A new size has to reach the canvas first.
@@ -75,4 +79,4 @@ fn animate(canvas: HTMLCanvasElement) {
 }
 
 // The picture is painted again only when this changes, so a paused game costs nothing.
-live version = (game.season.minute, game.season.marks.size, @pixels_per_meter)
+live version = (ahead.season.minute, game.season.marks.size, @pixels_per_meter)

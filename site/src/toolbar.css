@@ -1,4 +1,4 @@
-.toolbar { display: flex; flex-wrap: wrap; align-items: center; gap: 8px; }
+.toolbar { display: flex; flex-wrap: wrap; align-items: center; gap: 8px; container-type: inline-size; }
 .tools { display: flex; gap: 4px; }
 
 button { min-height: 40px; padding-inline: 14px; }
@@ -16,7 +16,14 @@ button[aria-pressed="true"] { background: var(--snow); color: var(--night); }
 
 .effort strong { color: var(--snow); }
 
+/* Without their icons, the buttons still fit in one row, or in two on the smallest phones. */
+@container (30rem < width < 47rem) or (width < 21rem) {
+  button :global(svg) { display: none; }
+  .run { min-width: 7.5rem; }
+}
+
 @media (max-width: 560px) {
-  .run { flex: 1; }
+  button { padding-inline: 10px; }
+  .run { flex: 1 0 8.5rem; min-width: 0; }
   .effort { flex: 1 1 6.5rem; margin-inline: 0; font-size: 0.75rem; }
 }

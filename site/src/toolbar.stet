@@ -1,5 +1,6 @@
 // The tools and the clock's controls.
 import icons { Icon }
+import ./ahead
 import ./game
 import ./hand
 import ./rules/crew
@@ -24,6 +25,9 @@ pub view Toolbar() {
     </div>
     <button aria-pressed={game.is_fast} on.click={game.toggle_speed()}>
       <Icon name={icons.fast_forward}/>"Fast"
+    </button>
+    <button aria-pressed={game.is_looking} on.click={ahead.toggle_looking()}>
+      <Icon name={icons.binoculars}/>"Look ahead"
     </button>
     <button class="primary run" on.click={game.toggle_running()}>
       if game.is_running {
