@@ -34,7 +34,7 @@ h1 { margin: 0; font-size: min(1.7rem, 6vw); font-style: italic; font-weight: 50
 
 .advice { flex: 1 1 18rem; display: flex; align-items: center; gap: 10px; margin: 0; }
 .looking { outline: 2px dashed var(--sun); outline-offset: -2px; }
-.looking .advice { font-size: 0.85rem; }
+.looking .advice { margin-block: 3px; font-size: 0.85rem; }
 
 .advice :global(svg) { flex: none; color: var(--sun); }
 

@@ -13,9 +13,11 @@ import ./rules/weather
 
 // The canvases have about as many pixels as the screen gives them.
 var pixels_per_meter = 10
+var stage_width = 840
 
 fn follow_size(stage: HTMLElement) {
   ResizeObserver(_ => {
+    @stage_width = stage.client_width
     pixels = F64(stage.client_width) * window.device_pixel_ratio
     @pixels_per_meter = (pixels / F64(columns)).ceil().to_int_clamped(6, 24)
   }).observe(stage)
@@ -54,7 +56,7 @@ pub view Stage() {
       on.mount={await animate(element)}
     ></canvas>
     if ahead.is_foreseen { <div class="frame"><b>"Foreseen"</b></div> }
-    <Labels/>
+    <Labels stage_width={@stage_width}/>
     if hand.cursor is some(spot) {
       <Pin spot={spot}><div class="cursor {hand.tool.name}"></div></Pin>
     }
