@@ -7,4 +7,6 @@ check() {
   [ "$report" = "$2(each(1..=9999)) => ok (all 9999 cases)" ]
 }
 
-check rules/landscape.tests check_layout && check shapes/tags.tests check_tags
+check rules/landscape.tests check_layout &&
+  check shapes/tags.tests check_tags &&
+  check shapes/captions.tests check_captions

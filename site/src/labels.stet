@@ -10,7 +10,8 @@ import ./shapes/tags
 // The names' places last all summer, so they aren't worked out from the summer that's changing.
 pub view Labels(stage_width: Int) {
   live land = landscape.generate(game.number)
-  live names = tags.place(@land, stage_width)
+  live width = lettering.width_step(stage_width)
+  live names = tags.place(@land, @width)
   live is_small = tags.is_small(stage_width)
 
   for index, pond in ahead.season.ponds key index {

@@ -7,7 +7,14 @@ import ./rules/grid { Spot, spot_count }
 import ./rules/summer { Summer }
 
 // The percentage of a square that's in each of the map's inks.
-data Inks { river: Int = 0, lake: Int = 0, groove: Int = 0, bank: Int = 0, black: Int = 0 }
+data Inks {
+  river: Int = 0,
+  lake: Int = 0,
+  groove: Int = 0,
+  bank: Int = 0,
+  black: Int = 0,
+  camp: Int = 0,
+}
 
 // It looks at ten pixels by ten, which are 2 apart.
 fn inks_in(map: Picture, spot: Spot) -> Inks {
@@ -23,6 +30,7 @@ fn inks_in(map: Picture, spot: Spot) -> Inks {
         0xeda36b => inks.groove += 1
         0x9a88b5 => inks.bank += 1
         0x2a2a38 => inks.black += 1
+        0x8f2a14 => inks.camp += 1
         else => {}
       }
     }
@@ -39,6 +47,7 @@ pub fn check_map(map: Picture, summer: Summer) {
   check_works(inks.map(ink => ink.groove), summer, :scrape)
   check_works(inks.map(ink => ink.bank), summer, :snow)
   check_shafts(inks, summer)
+  check_stations(inks, summer)
 }
 
 // Whether a square is in a box that's centered `down` rows below `middle`.
@@ -51,6 +60,11 @@ fn is_in_caption(spot: Spot, middle: Spot, down: Int, half_width: Int) -> Bool {
 fn is_lettered(spot: Spot, summer: Summer) -> Bool {
   summer.ponds.any(pond => is_in_caption(spot, pond.spot, -2, 4))
     or summer.glacier.shafts.any(shaft => is_in_caption(spot, shaft.spot, 3, 7))
+    or is_under_station_name(spot, summer)
+}
+
+fn is_under_station_name(spot: Spot, summer: Summer) -> Bool {
+  summer.stations.any(station => is_in_caption(spot, station.spot, 3, 4))
 }
 
 // A river wanders within its square and bends through the next, so ink next door counts too.
@@ -80,7 +94,8 @@ fn check_lakes(inks: [Inks], summer: Summer) {
   cells = summer.glacier.cells
   deep = spots_where(spot => around(spot, near => cells[near].water >= 30))
   expect deep.size > 100
-  expect deep.filter(spot => inks[spot].lake + inks[spot].river < 50) == []
+  in_view = deep.filter(spot => not is_under_station_name(spot, summer))
+  expect in_view.filter(spot => inks[spot].lake + inks[spot].river < 50) == []
   expect deep.sum(spot => inks[spot].lake) > 50 * deep.size
   expect spots_where(spot => inks[spot].lake > 0 and around(spot, near => cells[near].water < 5))
     == []
@@ -101,4 +116,16 @@ fn check_shafts(inks: [Inks], summer: Summer) {
       expect inks[grid.beside(shaft.spot, across, 3) else panic("off the map")].black > 0
     }
   }
+}
+
+// The shortest name is about 5 m long. Nothing but the stations' names is in their ink.
+fn check_stations(inks: [Inks], summer: Summer) {
+  for station in summer.stations {
+    for across in -2..=2 {
+      expect inks[grid.beside(station.spot, across, 3) else panic("off the map")].camp > 0
+    }
+  }
+
+  expect spots_where(spot => inks[spot].camp > 0)
+    .all(spot => summer.stations.any(station => grid.steps_between(station.spot, spot) <= 5))
 }

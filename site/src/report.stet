@@ -4,6 +4,7 @@ import icons { Icon }
 import ./game
 import ./paint/brush
 import ./paint/chart
+import ./shapes/lettering
 
 table verdict(score: Int) -> Str {
   100     => "Not one wet sock"
@@ -28,7 +29,7 @@ pub view Report() {
     height="1400"
     role="img"
     aria-label="The drainage map"
-    on.mount={paint_map(element)}
+    on.mount={await paint_map(element)}
   ></canvas>
   <dl>
     <div><dt>"still standing"</dt><dd>"{@standing} of {game.season.stations.size}"</dd></div>
@@ -38,9 +39,18 @@ pub view Report() {
   </dl>
 }
 
+var map_width = 0
+
+// It's painted again if the phone is turned, since the size of its names goes by its width.
 fn paint_map(canvas: HTMLCanvasElement) {
   pen = brush.pen_for(canvas) else return
-  chart.paint(pen, game.season, game.water, game.number)
+  @map_width = canvas.client_width
+  ResizeObserver(_ => @map_width = canvas.client_width).observe(canvas)
+  loop {
+    painted = lettering.width_step(@map_width)
+    chart.paint(pen, game.season, game.water, game.number, painted)
+    await until lettering.width_step(@map_width) != painted
+  }
 }
 
 fn save_map() {

@@ -5,6 +5,7 @@ import ./playing {
   wait_for_outlook,
 }
 import ./rules/fixtures { grooved_summer }
+import ./rules/grid
 
 with test_tabs
 
@@ -234,6 +235,22 @@ test "looking at the summer's end doesn't end it, and it then ends as it would h
   while not unseen.is_over() { unseen.advance() }
   expect tab.texts(css(".camp li b")) == unseen.stations.map(station => "{station.condition()}%")
   expect unseen.glacier.drained() == 245_724
+
+  // Each station is drawn in its place, with a line in the camp's ink down to its name.
+  meter = tab.bounding_box(css("#chart")).width / 84.0
+  for station in unseen.stations {
+    place = grid.center(station.spot)
+    [body, line] = [0.3, 1.7].map(down => {
+      tab.color_at(
+        css("#chart"),
+        (5.9 + 0.86 * place.x) * meter,
+        (2.0 + 0.86 * (place.y + down)) * meter,
+      )
+    }) else panic("two colors")
+
+    expect (line.r, line.g, line.b) == (0x8f, 0x2a, 0x14)
+    expect not [(0xf6, 0xef, 0xdd), (0xb9, 0xdb, 0xe4)].has((body.r, body.g, body.b))
+  }
 
   over = tab.screen()
   tab.press("l")

@@ -2,9 +2,11 @@
 import browser
 import ../rules/glacier { Glacier }
 import ../rules/grid { Point, columns, rows }
-import ../rules/landscape
+import ../rules/landscape { Landscape }
 import ../rules/shaft { Shaft }
 import ../rules/summer { Summer }
+import ../shapes/captions
+import ../shapes/lettering { Name }
 import ../shapes/ripples { Ripples }
 import ../shapes/streams
 import ./brush { Pen, disc, fill, follow, outline, polyline, stroke }
@@ -15,6 +17,7 @@ import ./works
 const paper = "#f6efdd"
 const ink = "#2a2a38"
 const river_ink = "#17569c"
+const camp_ink = "#8f2a14"
 const lake_ink = "#b9dbe4"
 const groove_ink = "#eda36b"
 const bank_ink = "#9a88b5"
@@ -25,11 +28,20 @@ const river_widths: List<(Int, F64)> = [
   (70_000, 0.95), (120_000, 1.3),
 ]
 
-pub fn paint(pen: Pen, summer: Summer, water: Ripples, number: Int) {
-  // The tests can see lettering in the picture but not read it, so this says what it spells.
+// The names are larger on a map that's shown only a few hundred pixels wide.
+pub fn paint(pen: Pen, summer: Summer, water: Ripples, number: Int, shown_width: Int) {
+  // The tests can see lettering in the picture but not read it, so these say what it spells.
   claim every shaft in summer.glacier.shafts {
-    write(text: caption(shaft), at: caption_point(shaft)) called
+    any label(_, text, name, _) returned _ { text == caption(shaft) and name.spot == shaft.spot }
   }
+
+  claim every station in summer.stations {
+    any label(_, text, name, _) returned _ {
+      text == station.kind.label and name.spot == station.spot
+    }
+  }
+
+  claim write(text: "The drainage of Glacier {number}") called
 
   pen.fill_style = paper
   pen.fill_rect(0, 0, columns, rows)
@@ -38,7 +50,7 @@ pub fn paint(pen: Pen, summer: Summer, water: Ripples, number: Int) {
   ice.contour_lines(pen, summer.glacier, "rgb(165 125 70 / 0.3)")
   spring_shores(pen, landscape.generate(number).glacier)
   drainage(pen, summer, water)
-  places(pen, summer)
+  places(pen, summer, shown_width)
   pen.restore()
 
   pen.text_align = :left
@@ -86,26 +98,50 @@ fn drainage(pen: Pen, summer: Summer, water: Ripples) {
   stroke(pen, bank_ink, 0.7)
 }
 
-fn places(pen: Pen, summer: Summer) {
+fn places(pen: Pen, summer: Summer, shown_width: Int) {
   for station in summer.stations { landmarks.paint_station(pen, station) }
-
-  pen.text_align = :center
   for shaft in summer.glacier.shafts {
     disc(pen, grid.center(shaft.spot), landmarks.mouth_radius(shaft), ink)
-    write(pen, caption(shaft), caption_point(shaft), 1.4, ink)
   }
 
-  for pond in summer.ponds {
-    at = grid.center(pond.spot)
-    write(pen, pond.name, Point { ..at, y: at.y - 1.6 }, 1.5, river_ink)
+  land = Landscape { glacier: summer.glacier, ponds: summer.ponds, stations: summer.stations }
+  names = captions.place(land, shown_width)
+  for index, shaft in summer.glacier.shafts { label(pen, caption(shaft), names.shafts[index], ink) }
+  for index, pond in summer.ponds { label(pen, pond.name, names.ponds[index], river_ink) }
+  for index, station in summer.stations {
+    label(pen, station.kind.label, names.stations[index], camp_ink)
   }
 }
 
 fn caption(shaft: Shaft) -> Text { "{shaft.name}, {shaft.swallowed.with_commas()} L" }
 
-fn caption_point(shaft: Shaft) -> Point {
-  at = grid.center(shaft.spot)
-  Point { ..at, y: at.y + 2.9 }
+fn meters(centimeters: Int) -> F64 { F64(centimeters) / 100.0 }
+
+fn label(pen: Pen, text: Str, name: Name, color: Str) {
+  if name.leader() is some((from, to)) {
+    Point { x, y } = grid.center(name.spot)
+    polyline(
+      pen,
+      [from, to].map(out => (x + meters(out * name.side.across), y + meters(out * name.side.down))),
+    )
+    stroke(pen, color, meters(name.size) / 10.0)
+  }
+
+  pen.text_align = match name.pin().0 {
+    0 => :left
+    100 => :right
+    else => :center
+  }
+
+  write(pen, text, caption_point(name), meters(name.size), color, room: meters(name.width))
+}
+
+fn caption_point(name: Name) -> Point {
+  area = name.area()
+  Point {
+    x: meters(area.left + name.width * name.pin().0 / 100),
+    y: meters(area.top + name.height / 2),
+  }
 }
 
 fn legend(pen: Pen) {
@@ -115,16 +151,16 @@ fn legend(pen: Pen) {
     ("Rivers, by liters carried", river_ink),
     ("Water left on the ice", lake_ink),
   ]
-  for index, (label, color) in entries {
+  for index, (words, color) in entries {
     (x, y) = (48.0 + 14.0 * F64(index / 2), 52.1 + 1.8 * F64(index % 2))
     polyline(pen, [(x, y), (x + 2.0, y)])
     stroke(pen, color, 0.7)
-    write(pen, label, Point { x: x + 3.0, y }, 1.2, ink)
+    write(pen, words, Point { x: x + 3.0, y }, 1.2, ink)
   }
 }
 
 // Browsers space very small fonts badly, so this sets a large one and scales it down.
-fn write(pen: Pen, text: Str, at: Point, size: F64, color: Str) {
+fn write(pen: Pen, text: Str, at: Point, size: F64, color: Str, room: F64 = F64(columns)) {
   pen.save()
   pen.translate(at.x, at.y)
   pen.scale(size / 40.0, size / 40.0)
@@ -132,8 +168,8 @@ fn write(pen: Pen, text: Str, at: Point, size: F64, color: Str) {
   pen.text_baseline = :middle
   pen.stroke_style = paper
   pen.line_width = 10
-  pen.stroke_text(text, 0, 0)
+  pen.stroke_text(text, 0, 0, room * 40.0 / size)
   pen.fill_style = color
-  pen.fill_text(text, 0, 0)
+  pen.fill_text(text, 0, 0, room * 40.0 / size)
   pen.restore()
 }

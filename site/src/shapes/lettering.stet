@@ -63,10 +63,12 @@ pub fn Name.area(self) -> Area {
   Area { left, top, right: left + @width, bottom: top + @height }
 }
 
-// A font's size, which is `usual` unless that's under so many pixels in a picture this wide. The
-// width counts in steps, so that every layout can be checked.
+// A picture's width in pixels counts in these steps, so that every layout can be checked.
+pub fn width_step(picture_width: Int) -> Int { (picture_width / 20 * 20).clamp(300, 840) }
+
+// A font's size, which is `usual` unless that's under so many pixels in a picture this wide.
 pub fn font_size(usual: Int, least_pixels: Int, picture_width: Int) -> Int {
-  max(usual, (least_pixels * ice_width).ceil_div(max(picture_width / 20 * 20, 300)))
+  max(usual, (least_pixels * ice_width).ceil_div(width_step(picture_width)))
 }
 
 // A landmark takes up this much on each side of its middle.
