@@ -9,11 +9,13 @@ import ./game
 import ./hand
 import ./help { Help, Shortcut }
 import ./panels { Panels }
+import ./records
 import ./report { Report }
 import ./rules/advice { advice }
 import ./rules/camp { Station }
 import ./rules/cell { Cell }
 import ./rules/glacier { Glacier }
+import ./rules/journal { Journal }
 import ./rules/landscape
 import ./rules/outlook
 import ./rules/summer { Summer }
@@ -32,6 +34,12 @@ claim never uses Glacier.drain except [Summer.advance]
 claim never uses Cell.release except [Glacier.pour, Glacier.drain]
 claim never uses Glacier.scrape_to except [Summer.work]
 claim never uses Glacier.pack_to except [Summer.work]
+
+// Work is only done by the calls that refuse it while the player looks ahead, and only the clock
+// writes the field notes and the best score.
+claim never uses Summer.work except [game.begin_line, game.extend_line]
+claim never uses Journal.observe except [game.pass]
+claim never uses records.remember except [game.pass]
 
 // A summer is only replaced if there's nothing to lose, or the player has agreed.
 claim before game.begin(_) {

@@ -114,6 +114,8 @@ pub fn stop_looking() {
 pub fn toggle_speed() { @is_fast = not @is_fast }
 
 pub fn begin_line(tool: Tool, spot: Spot) {
+  claim if old @is_looking { Summer.work never called }
+
   if @is_looking { return }
   outcome = @season.work(tool, spot, none)
   if outcome == :occupied {
@@ -125,6 +127,8 @@ pub fn begin_line(tool: Tool, spot: Spot) {
 }
 
 pub fn extend_line(tool: Tool, from: Spot, to: Spot) {
+  claim if old @is_looking { Summer.work_along never called }
+
   if @is_looking { return }
   after_work(@season.work_along(tool, from, to))
 }

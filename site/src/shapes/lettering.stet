@@ -109,6 +109,8 @@ fn Name.cover(self) -> List<Area> {
 }
 
 pub fn Layout.arranged(self, kept_clear: [Area]) -> Layout {
+  claim has_same_spots(@shafts, result.shafts) and has_same_spots(@stations, result.stations)
+
   names = arrange(@shafts + @stations + @ponds, kept_clear)
   first_pond = @shafts.size + @stations.size
   Layout {
@@ -121,6 +123,8 @@ pub fn Layout.arranged(self, kept_clear: [Area]) -> Layout {
 // Moves names as needed, so that each is on the ice, and covers neither another nor any of
 // `kept_clear`. If the given order crowds one out, it tries others, and takes the best.
 fn arrange(names: [Name], kept_clear: [Area]) -> List<Name> {
+  claim has_same_spots(names, result)
+
   var order = List.filled_by(names.size, index => index), rng = random.new(1)
   var tries = List<List<Name>>()
   for _ in 0..200 {
@@ -137,6 +141,8 @@ fn arrange(names: [Name], kept_clear: [Area]) -> List<Name> {
 }
 
 fn in_order(names: [Name], order: [Int], kept_clear: [Area]) -> List<Name>? {
+  claim if result is some(placed) { has_same_spots(names, placed) }
+
   var placed = names.list(), taken = kept_clear.list()
   for index in order {
     placed[index] = try nearest_room(names[index], taken)
@@ -163,4 +169,8 @@ fn is_free(area: Area, taken: [Area]) -> Bool {
   is_on_ice =
     0 <= area.left and area.right <= ice_width and 0 <= area.top and area.bottom <= ice_height
   is_on_ice and not taken.any(other => other.meets(area))
+}
+
+spec fn has_same_spots(before: [Name], after: [Name]) -> Bool {
+  after.size == before.size and every index, name in after { name.spot == before[index].spot }
 }
