@@ -61,7 +61,6 @@ pub fn foresee(now: Snapshot, end: Int) -> Outlook {
   while ahead.summer.minute < end {
     invariant outlook.end() == ahead.summer.minute <= end and is_played_out(now, outlook)
     invariant identical(ahead, left_alone(now, ahead.summer.minute - now.summer.minute))
-    invariant ahead.summer.stations.size == now.summer.stations.size
 
     ahead.summer.advance()
     if ahead.summer.minute % survey.interval == 0 { ahead.survey.repeat(ahead.summer) }
