@@ -16,7 +16,7 @@ pub const commands: List<Command<Shortcut>> = [
 
 pub view Help(on.close) {
   <dialog.Dialog aria-label="How to play" on.close={on.close()}>
-    <h2>"Keep the camp dry for seven days"</h2>
+    <h2 tabindex="-1" autofocus style.outline="none">"Keep the camp dry for seven days"</h2>
     <p>
       <strong>"Scrape"</strong>
       " by dragging from the water to where it should go. Running water deepens the groove by itself, and a deep river can steal the streams beside it."

@@ -29,7 +29,7 @@ fn borrow_focus(slider: HTMLInputElement) {
   slider.focus()
   on_exit(() => {
     is_elsewhere = document.active_element?.matches("button, [tabindex='0']") else false
-    if not is_elsewhere and lender is some(last) { last.focus() }
+    if not is_elsewhere and lender is some(last) { last.focus(prevent_scroll: true) }
   })
 
   await until false

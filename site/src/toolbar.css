@@ -19,7 +19,9 @@ button[aria-pressed="true"] { background: var(--snow); color: var(--night); }
 /* Without their icons, the buttons still fit in one row, or in two on the smallest phones. */
 @container (30rem < width < 47rem) or (width < 21rem) {
   button :global(svg) { display: none; }
+  button { padding-inline: 10px; }
   .run { min-width: 7.5rem; }
+  .effort { width: 7rem; }
 }
 
 @media (max-width: 560px) {
