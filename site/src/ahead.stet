@@ -74,6 +74,7 @@ task renew {
 
   // Each meter of a line restarts this, so it waits for the hand to rest.
   await sleep(150ms)
+  made_for = @basis
   var last = Snapshot { summer: game.season, survey: game.latest }
   end = outlook.horizon(last.summer.minute)
   var whole = outlook.foresee(last, last.summer.minute)
@@ -83,7 +84,7 @@ task renew {
     whole.extend(part)
   }
 
-  @finished = (@basis, whole)
+  @finished = (made_for, whole)
 }
 
 // Two days of ice would take the page several frames to receive, so they come in parts.
