@@ -21,7 +21,7 @@ pub fn place(land: Landscape, stage_width: Int) -> Layout {
   // A station may have a warning sign before its name, or "Flooding 99%" on a second line. On a
   // small stage it has no second line, and " 99%" follows the name.
   stations = land.stations.map(station => {
-    size = font_size(113, 10, stage_width)
+    size = font_size(113, if stage_width < 340 { 9 } else { 10 }, stage_width)
     (letters, height) = if is_small(stage_width) {
       (station.kind.label.size + 4, 130)
     } else {

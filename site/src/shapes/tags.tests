@@ -17,3 +17,8 @@ test "on a large screen the shafts and ponds of the first glacier have their usu
   expect layout.shafts.all(name => (name.side, name.slide, name.reach) == (:below, 0, 0))
   expect layout.ponds.all(name => (name.side, name.slide, name.reach) == (:above, 0, 0))
 }
+
+test "a crowded camp has room for its names on the smallest phones" {
+  set_time_limit(120s)
+  check_tags(each(698, 1893, 4018, 5989, 8346, 9702))
+}
