@@ -127,7 +127,7 @@ pub fn begin_line(tool: Tool, spot: Spot) {
 }
 
 pub fn extend_line(tool: Tool, from: Spot, to: Spot) {
-  claim if old @is_looking { Summer.work_along never called }
+  claim if old @is_looking { Summer.work never called }
 
   if @is_looking { return }
   after_work(@season.work_along(tool, from, to))

@@ -118,6 +118,8 @@ fn caption(shaft: Shaft) -> Text { "{shaft.name}, {shaft.swallowed.with_commas()
 fn meters(centimeters: Int) -> F64 { F64(centimeters) / 100.0 }
 
 fn label(pen: Pen, text: Str, name: Name, color: Str) {
+  claim write(text: text, at: caption_point(name)) called
+
   if name.leader() is some((from, to)) {
     Point { x, y } = grid.center(name.spot)
     polyline(
