@@ -65,3 +65,14 @@ pub fn Cell.pack_to(edit self, level: Int) {
   @bed += depth
   @packed += depth
 }
+
+// These take back the crew's work, and leave what the water has melted.
+pub fn Cell.unscrape(edit self, depth: Int) {
+  @bed += depth
+  @scraped -= depth
+}
+
+pub fn Cell.unpack(edit self, depth: Int) {
+  @bed -= depth
+  @packed -= depth
+}

@@ -54,6 +54,17 @@ pub fn Crew.work(edit self, edit glacier: Glacier, tool: Tool, spot: Spot, behin
   true
 }
 
+// Takes back a meter of work that moved a bed by `depth`. A night's rest may already have made up
+// for it, and the crew is never more than fresh.
+pub fn Crew.take_back(edit self, edit glacier: Glacier, tool: Tool, spot: Spot, depth: Int) {
+  match tool {
+    :scrape => glacier.unscrape(spot, depth)
+    :snow => glacier.unpack(spot, depth)
+  }
+
+  @effort = min(@effort + 1, most_effort)
+}
+
 // A scrape only lowers a bed, by up to 26 cm. Snow only raises one, to 15 cm above the old ice.
 pub spec fn is_worked_with(tool: Tool, before: Cell, after: Cell) -> Bool {
   match tool {

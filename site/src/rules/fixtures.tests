@@ -39,6 +39,7 @@ pub const six_grooves: List<((Int, Int), (Int, Int))> = [
 // Draws a line as the page does, from its first square and then on through the others.
 pub fn draw_line(edit summer: Summer, tool: Tool, places: [(Int, Int)]) {
   spots = places.map(((column, row)) => at(column, row))
+  summer.end_line()
   _ = summer.work(tool, spots[0], none)
   for index in 1..spots.size { _ = summer.work_along(tool, spots[index - 1], spots[index]) }
 }

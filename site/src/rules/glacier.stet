@@ -18,7 +18,7 @@ pub type Glacier {
   claim @melted == @cells.sum(cell => cell.water) + @shafts.sum(shaft => shaft.swallowed)
   // These say which methods may change what, so they also bind any that's added later.
   claim every method { is_same_ice(old self, self) }
-  claim every method except [scrape_to, pack_to] { is_unworked(old self, self) }
+  claim every method except [scrape_to, pack_to, unscrape, unpack] { is_unworked(old self, self) }
   claim every method except [melt, pour, flow, drain] { is_water_still(old self, self) }
   claim every method except [open_shaft, drain] { identical(@shafts, old @shafts) }
 
@@ -67,6 +67,10 @@ pub fn Glacier.scrape_to(edit self, spot: Spot, level: Int) { @cells[spot].scrap
 
 // Any water there is lifted onto the snow, and runs off it.
 pub fn Glacier.pack_to(edit self, spot: Spot, level: Int) { @cells[spot].pack_to(level) }
+
+pub fn Glacier.unscrape(edit self, spot: Spot, depth: Int) { @cells[spot].unscrape(depth) }
+
+pub fn Glacier.unpack(edit self, spot: Spot, depth: Int) { @cells[spot].unpack(depth) }
 
 // The neighbor to which the water's surface falls most steeply, if it falls at all.
 pub fn Glacier.downhill(self, from: Spot) -> Spot? {

@@ -11,8 +11,12 @@ import ./laws {
 }
 import ./weather
 
-// A meter of the crew's work, which is kept for the maps.
-pub data Mark { tool: Tool, from: Spot, to: Spot }
+// A line can be undone for this long after its first meter of work.
+const undo_minutes = 6 * 60
+
+// A meter of the crew's work, which is kept for the maps and for Undo. `depth` is the millimeters
+// that it scraped from the square `to`, or packed on it.
+pub data Mark { tool: Tool, from: Spot, to: Spot, depth: Int, minute: Int, begins_line: Bool }
 
 pub type Outcome = done | needless | occupied | exhausted | too_late
 
@@ -23,6 +27,8 @@ pub type Summer {
   pub readonly crew: Crew = Crew(),
   pub readonly marks: List<Mark> = [],
   pub readonly minute: Int = 0,
+  // Whether the next meter of work carries on the last one's line.
+  is_line_open: Bool = false,
 }
   claim 0 <= @minute <= weather.summer_minutes
   // The crew never does more than the 80 m that it began with, and 40 m for each night's rest.
@@ -35,8 +41,8 @@ pub type Summer {
   claim every method {
     is_within_capacity(old @glacier.shafts, @glacier.shafts, @minute - old @minute)
   }
-  // Only the player's orders scrape or pack the ice. A passing minute does none of that work.
-  claim every method except [work, work_along] {
+  // Only the player's orders scrape or pack the ice, or undo that. A passing minute does neither.
+  claim every method except [work, work_along, undo] {
     is_unworked(old @glacier, @glacier) and identical(@marks, old @marks)
   }
   // Only a passing minute moves water. The crew's work leaves it, the shafts and the camp alone.
@@ -148,7 +154,18 @@ pub fn Summer.work(edit self, tool: Tool, spot: Spot, behind: Spot?) -> Outcome 
   claim if result == :done {
     is_worked_with(tool, old @glacier.cells[spot], @glacier.cells[spot])
       and @crew.effort == old @crew.effort - 1
-      and @marks == old @marks + [Mark { tool, from: behind else spot, to: spot }]
+      and @is_line_open
+      and @marks
+        == old @marks + [
+          Mark {
+            tool,
+            from: behind else spot,
+            to: spot,
+            depth: (@glacier.cells[spot].bed - old @glacier.cells[spot].bed).abs(),
+            minute: @minute,
+            begins_line: not old @is_line_open,
+          },
+        ]
   }
 
   // An order is only refused for the reason that's given.
@@ -163,9 +180,38 @@ pub fn Summer.work(edit self, tool: Tool, spot: Spot, behind: Spot?) -> Outcome 
   if @is_over() { return :too_late }
   if @is_occupied(spot) { return :occupied }
   if @crew.effort == 0 { return :exhausted }
+  bed = @glacier.cells[spot].bed
   if not @crew.work(edit @glacier, tool, spot, behind) { return :needless }
-  @marks.push(Mark { tool, from: behind else spot, to: spot })
+  @marks.push(Mark {
+    tool,
+    from: behind else spot,
+    to: spot,
+    depth: (@glacier.cells[spot].bed - bed).abs(),
+    minute: @minute,
+    begins_line: not @is_line_open,
+  })
+
+  @is_line_open = true
   :done
+}
+
+// The next meter of work begins a new line. So a line that costs nothing leaves no trace.
+pub fn Summer.end_line(edit self) { @is_line_open = false }
+
+pub fn Summer.can_undo(self) -> Bool {
+  first = @marks.last_where(mark => mark.begins_line) else return false
+  not @is_over() and @minute - first.minute < undo_minutes
+}
+
+// Takes back the last line, if that can still be done.
+pub fn Summer.undo(edit self) {
+  if not @can_undo() { return }
+  while @marks.pop() is some(mark) {
+    @crew.take_back(edit @glacier, mark.tool, mark.to, mark.depth)
+    if mark.begins_line { break }
+  }
+
+  @is_line_open = false
 }
 
 pub fn Summer.is_occupied(self, spot: Spot) -> Bool {
