@@ -9,13 +9,9 @@ import ./rules/weather
 import ./shapes/ripples { Ripples }
 
 // An outlook is good for one summer, until there's more work or the next 04:00.
-data Basis { summer: Int, marks: Int, day: Int }
+data Basis { revision: Int, day: Int }
 
-live basis = Basis {
-  summer: game.summers_begun,
-  marks: game.season.marks.size,
-  day: game.season.minute / weather.minutes_per_day,
-}
+live basis = Basis { revision: game.revision, day: game.season.minute / weather.minutes_per_day }
 
 var finished: (Basis, Outlook)? = none
 

@@ -1,20 +1,9 @@
-import test_tabs { BrowserTab, becomes_true, css, wait }
+import test_tabs { becomes_true, css, wait }
 import ./playing {
-  clock, draw, draw_six_grooves, effort, is_working_out, open_game, wait_for_outlook,
+  clock, draw, draw_six_grooves, effort, is_working_out, listed, open_game, wait_for_outlook,
 }
 
 with test_tabs
-
-// A row for each station that has any, as "Bunk tent: floods Day 2, 18:50".
-fn listed(tab: BrowserTab) -> List<Text> {
-  var rows = List<Text>()
-  for index, name in tab.texts(css(".camp li span")) {
-    found = tab.texts(css(".camp li:nth-child({index + 1}) em"))
-    if not found.is_empty() { rows.push("{name}: {found.join(" & ")}") }
-  }
-
-  rows
-}
 
 const without_work: List<Text> = [
   "Mess tent: floods Night 1, 00:20 & washed away Night 2, 00:00",

@@ -34,10 +34,13 @@ claim never uses Glacier.drain except [Summer.advance]
 claim never uses Cell.release except [Glacier.pour, Glacier.drain]
 claim never uses Glacier.scrape_to except [Summer.work]
 claim never uses Glacier.pack_to except [Summer.work]
+claim never uses Glacier.unscrape except [Summer.undo]
+claim never uses Glacier.unpack except [Summer.undo]
 
-// Work is only done by the calls that refuse it while the player looks ahead, and only the clock
-// writes the field notes and the best score.
+// Work is only done or undone by the calls that refuse it while the player looks ahead, and only
+// the clock writes the field notes and the best score.
 claim never uses Summer.work except [game.begin_line, game.extend_line]
+claim never uses Summer.undo except [game.undo_line]
 claim never uses Journal.observe except [game.pass]
 claim never uses records.remember except [game.pass]
 
@@ -52,6 +55,7 @@ fn run(shortcut: Shortcut) {
   match shortcut {
     :scrape => hand.choose(:scrape)
     :snow => hand.choose(:snow)
+    :undo => hand.undo()
     :pause => game.toggle_running()
     :speed => game.toggle_speed()
     :look => ahead.toggle_looking()
@@ -68,7 +72,7 @@ view Page() {
 
   fn press(event: KeyEvent) {
     shortcut = @listener.press(event, help.commands) else return
-    if not (shortcut == :look and event.repeat) { run(shortcut) }
+    if not (shortcut is :look | :undo and event.repeat) { run(shortcut) }
   }
 
   <main class="dark" on.keydown={press(event)}>

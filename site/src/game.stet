@@ -7,7 +7,7 @@ import ./rules/crew { Tool }
 import ./rules/grid { Spot }
 import ./rules/journal { Journal }
 import ./rules/landscape
-import ./rules/summer { Outcome, Summer }
+import ./rules/summer { Summer }
 import ./rules/survey { Survey }
 import ./shapes/ripples { Ripples }
 
@@ -18,7 +18,6 @@ const glacier_count = 9999
 type Mode = paused | running | looking
 
 pub var number = number_in_address()
-pub var summers_begun = 1
 pub var season = Summer(landscape.generate(@number))
 pub var water = Ripples(@season.glacier)
 pub var latest = Survey(@season)
@@ -26,6 +25,10 @@ pub var diary = Journal()
 var mode = Mode.paused
 pub var is_fast = false
 var is_map_saved = false
+
+// This goes up whenever the player changes the ice, or begins a new summer. The number of marks
+// wouldn't do, since one line can be undone and another as long drawn in its place.
+pub var revision = 0
 
 pub live is_running = @mode == :running
 pub live is_looking = @mode == :looking
@@ -84,7 +87,7 @@ pub action travel(choice: Int) {
 
 fn begin(choice: Int) {
   @number = choice
-  @summers_begun += 1
+  @revision += 1
   @season = Summer(landscape.generate(choice))
   @water = Ripples(@season.glacier)
   @latest = Survey(@season)
@@ -117,24 +120,34 @@ pub fn begin_line(tool: Tool, spot: Spot) {
   claim if old @is_looking { Summer.work never called }
 
   if @is_looking { return }
+  @season.end_line()
   outcome = @season.work(tool, spot, none)
   if outcome == :occupied {
     toasts.show("The crew can’t work on a shaft, or under the camp.")
   }
 
   if outcome == :exhausted { toasts.show("The crew needs a night’s rest first.") }
-  after_work([outcome])
+  if outcome == :done { after_work() }
 }
 
 pub fn extend_line(tool: Tool, from: Spot, to: Spot) {
   claim if old @is_looking { Summer.work never called }
 
   if @is_looking { return }
-  after_work(@season.work_along(tool, from, to))
+  if @season.work_along(tool, from, to).has(:done) { after_work() }
 }
 
-fn after_work(outcomes: [Outcome]) {
-  if outcomes.has(:done) { @latest.courses = survey.forecast(@season) }
+pub fn undo_line() {
+  claim if old @is_looking { Summer.undo never called }
+
+  if @is_looking { return }
+  @season.undo()
+  after_work()
+}
+
+fn after_work() {
+  @revision += 1
+  @latest.courses = survey.forecast(@season)
 }
 
 task run_clock {
@@ -158,6 +171,7 @@ task run_clock {
 // so that even a slow screen shows those at the times that the outlook gave.
 fn pass(minutes: Int) -> Int {
   claim never uses Summer.work
+  claim never uses Summer.undo
 
   before = camp_state()
   var passed = 0

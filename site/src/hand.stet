@@ -72,6 +72,13 @@ pub fn let_go() {
   @is_keying_line = false
 }
 
+pub fn undo() {
+  if not game.season.can_undo() { return }
+  if game.is_looking { return game.stop_looking() }
+  let_go()
+  game.undo_line()
+}
+
 pub fn leave(event: PointerEvent) {
   if is_stray(event) { return }
   let_go()

@@ -2,11 +2,13 @@
 import widgets/dialog
 import widgets/shortcuts { Command }
 
-pub type Shortcut = scrape | snow | pause | speed | look | present | help
+pub type Shortcut = scrape | snow | undo | pause | speed | look | present | help
 
 pub const commands: List<Command<Shortcut>> = [
   Command { id: :scrape, label: "Scrape", keys: "1" },
   Command { id: :snow, label: "Pack snow", keys: "2" },
+  Command { id: :undo, label: "Undo", keys: "u" },
+  Command { id: :undo, label: "Undo", keys: "mod+z" },
   Command { id: :pause, label: "Pause or resume", keys: "p" },
   Command { id: :speed, label: "Change speed", keys: "f" },
   Command { id: :look, label: "Look ahead", keys: "l" },
@@ -24,6 +26,10 @@ pub view Help(on.close) {
     <p>
       <strong>"Pack snow"</strong>
       " across a channel to plug it, or all round a tent. A bank stands 15 cm high, so it won’t hold back a deep lake."
+    </p>
+    <p>
+      <strong>"Undo"</strong>
+      " takes back your last line and what it cost, until the clock has run six hours. It doesn’t turn back the water."
     </p>
     <p>
       <strong>"Shafts"</strong>

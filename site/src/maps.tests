@@ -50,6 +50,15 @@ pub fn check_map(map: Picture, summer: Summer) {
   check_stations(inks, summer)
 }
 
+// The Abyss is so wide that its black mouth is painted over the last meter of a groove.
+pub fn check_grooves(map: Picture, summer: Summer) {
+  inks = List.filled_by(spot_count, spot => inks_in(map, spot))
+  expect summer.marks.all(mark => inks[mark.to].groove > 0 or inks[mark.to].black > 90)
+  worked = summer.marks.flat_map(mark => [mark.from, mark.to])
+  expect spots_where(spot => inks[spot].groove > 0 and around(spot, near => not worked.has(near)))
+    == []
+}
+
 // Whether a square is in a box that's centered `down` rows below `middle`.
 fn is_in_caption(spot: Spot, middle: Spot, down: Int, half_width: Int) -> Bool {
   (grid.row_of(spot) - grid.row_of(middle) - down).abs() <= 1

@@ -1,5 +1,5 @@
 // Steps and readings that the page tests share. Places are given in meters.
-import test_tabs { BrowserTab, TestColor, becomes_true, css, open_tab, role, wait }
+import test_tabs { BrowserTab, TestColor, TestFile, becomes_true, css, open_tab, role, wait }
 import ./rules/fixtures { six_grooves }
 import ./rules/grid { Spot }
 
@@ -42,6 +42,17 @@ pub fn is_working_out(tab: BrowserTab) -> Bool { tab.has_text(css(".camp h2"), "
 
 pub fn wait_for_outlook(tab: BrowserTab) { expect becomes_true(2s, () => not is_working_out(tab)) }
 
+// A row for each station that has any, as "Bunk tent: floods Day 2, 18:50".
+pub fn listed(tab: BrowserTab) -> List<Text> {
+  var rows = List<Text>()
+  for index, name in tab.texts(css(".camp li span")) {
+    found = tab.texts(css(".camp li:nth-child({index + 1}) em"))
+    if not found.is_empty() { rows.push("{name}: {found.join(" & ")}") }
+  }
+
+  rows
+}
+
 pub fn clock(tab: BrowserTab) -> Text { tab.texts(css(".clock")).join("") }
 
 pub fn color(tab: BrowserTab, place: (F64, F64)) -> TestColor {
@@ -53,6 +64,18 @@ pub fn color(tab: BrowserTab, place: (F64, F64)) -> TestColor {
 pub fn is_water(seen: TestColor) -> Bool { seen.a == 255 and seen.b > seen.r + 120 }
 
 pub fn effort(tab: BrowserTab) -> Text { tab.texts(css(".effort strong")).join("") }
+
+// Chromium encodes a picture in real time, which the page's clock skips. So this has to keep
+// asking, and each round gives it a millisecond or two.
+pub fn save_map_from(tab: BrowserTab) -> List<TestFile> {
+  tab.click("Save the map")
+  for _ in 0..20_000 {
+    if not tab.downloads().is_empty() { break }
+    wait(1s)
+  }
+
+  tab.downloads()
+}
 
 pub fn spots_where(is_wanted: fn(Spot) -> Bool) -> List<Spot> {
   var spots = List<Spot>()

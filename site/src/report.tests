@@ -1,7 +1,7 @@
-import test_tabs { BrowserTab, TestColor, TestFile, css, role, wait }
+import test_tabs { BrowserTab, TestColor, css, role, wait }
 import ./maps { check_map }
 import ./pictures { Picture }
-import ./playing { draw, gullet, open_game, sapphire }
+import ./playing { draw, gullet, open_game, sapphire, save_map_from }
 import ./rules/fixtures { at }
 import ./rules/grid { Spot }
 import ./rules/landscape
@@ -15,18 +15,6 @@ fn ink_at(tab: BrowserTab, spot: Spot) -> TestColor {
   meter = tab.bounding_box(map).width / 84.0
   place = streams.meander(spot)
   tab.color_at(map, (5.9 + 0.86 * place.x) * meter, (2.0 + 0.86 * place.y) * meter)
-}
-
-// Chromium encodes a picture in real time, which the page's clock skips. So this has to keep
-// asking, and each round gives it a millisecond or two.
-fn save_map_from(tab: BrowserTab) -> List<TestFile> {
-  tab.click("Save the map")
-  for _ in 0..20_000 {
-    if not tab.downloads().is_empty() { break }
-    wait(1s)
-  }
-
-  tab.downloads()
 }
 
 test "a summer ends with its figures, and a map of what was dug and what flowed" {

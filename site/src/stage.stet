@@ -81,4 +81,4 @@ fn animate(canvas: HTMLCanvasElement) {
 }
 
 // The picture is painted again only when this changes, so a paused game costs nothing.
-live version = (ahead.season.minute, game.season.marks.size, @pixels_per_meter)
+live version = (ahead.season.minute, game.revision, @pixels_per_meter)

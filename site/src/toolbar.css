@@ -1,4 +1,4 @@
-.toolbar { display: flex; flex-wrap: wrap; align-items: center; gap: 8px; container-type: inline-size; }
+.toolbar { display: flex; flex-wrap: wrap; align-items: center; gap: 8px 6px; container-type: inline-size; }
 .tools { display: flex; gap: 4px; }
 
 button { min-height: 40px; padding-inline: 14px; }
@@ -17,15 +17,15 @@ button[aria-pressed="true"] { background: var(--snow); color: var(--night); }
 .effort strong { color: var(--snow); }
 
 /* Without their icons, the buttons still fit in one row, or in two on the smallest phones. */
-@container (30rem < width < 47rem) or (width < 21rem) {
+@container (30rem < width < 52rem) or (width < 23rem) {
   button :global(svg) { display: none; }
-  button { padding-inline: 10px; }
-  .run { min-width: 7.5rem; }
-  .effort { width: 7rem; }
+  button { padding-inline: 8px; }
+  .run { min-width: 7rem; }
+  .effort { width: 6.75rem; margin-left: 2px; }
 }
 
 @media (max-width: 560px) {
-  button { padding-inline: 10px; }
+  button { padding-inline: 8px; }
   .run { flex: 1 0 8.5rem; min-width: 0; }
-  .effort { flex: 1 1 6.5rem; margin-inline: 0; font-size: 0.75rem; }
+  .effort { flex: 1 1 5.5rem; margin-inline: 0; font-size: 0.75rem; }
 }

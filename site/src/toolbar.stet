@@ -15,6 +15,9 @@ pub view Toolbar() {
         <Icon name={icons.snowflake}/>"Pack snow"
       </button>
     </div>
+    <button disabled={not game.season.can_undo()} on.click={hand.undo()}>
+      <Icon name={icons.undo_2}/>"Undo"
+    </button>
     <div class="effort">
       <span><strong>"{game.season.crew.effort} m"</strong>" of work left"</span>
       <progress
