@@ -137,6 +137,8 @@ pub fn extend_line(tool: Tool, from: Spot, to: Spot) {
   if @season.work_along(tool, from, to).has(:done) { after_work() }
 }
 
+pub fn end_line() { @season.end_line() }
+
 pub fn undo_line() {
   claim if old @is_looking { Summer.undo never called }
 

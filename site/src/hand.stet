@@ -116,10 +116,12 @@ pub fn press_key(event: KeyEvent) {
     "PageUp" => (1, -1)
     "End" => (-1, 1)
     "PageDown" => (1, 1)
-    else => return
+    "Shift" | "Enter" => return
+    else => return break_run()
   }
 
   event.prevent_default()
+  if not event.shift { break_run() }
   @is_key_spent = event.shift and (game.is_looking or (@is_key_spent and event.repeat))
   if @is_key_spent { return game.stop_looking() }
   from = keyed_spot()
@@ -131,4 +133,9 @@ pub fn press_key(event: KeyEvent) {
 
   @is_keying_line = event.shift
   @cursor = to
+}
+
+// After a key that doesn't draw, Undo takes back only what's drawn since. A drag stays one line.
+fn break_run() {
+  if @drag is none { game.end_line() }
 }

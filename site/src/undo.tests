@@ -232,3 +232,40 @@ test "on a phone the button is a finger wide, and the toolbar keeps to two rows"
     expect effort(tab) == "80 m"
   }
 }
+
+test "any other key breaks a run, so a slip can be undone though the keys before it are too old" {
+  set_time_limit(120s)
+  tab = open_game()
+  point(tab, (70.5, 0.5))
+  tab.press_in(ice(), "shift+right")
+  tab.press("space")
+  wait(11s)
+  tab.press("space")
+  expect effort(tab) == "78 m" and tab.is_disabled("Undo")
+
+  // Up goes nowhere from the top row. Shift alone is no break.
+  for (key, left) in [
+    ("shift+right", 77), ("up", 77), ("shift+right", 76), ("shift", 76), ("shift+right", 75),
+    ("u", 77), ("u", 78), ("u", 78),
+  ] {
+    tab.press(key)
+    expect (key, effort(tab)) == (key, "{left} m")
+  }
+}
+
+test "a drag is one line, though the game is started and paused in the middle of it" {
+  set_time_limit(120s)
+  tab = open_game()
+  point(tab, (60.5, 52.5))
+  tab.pointer_down()
+  for column in [64.5, 68.5] {
+    tab.press("p")
+    wait(1s)
+    point(tab, (column, 52.5))
+  }
+
+  tab.pointer_up()
+  expect effort(tab) == "71 m"
+  tab.press("u")
+  expect effort(tab) == "80 m" and tab.is_visible("Resume")
+}
