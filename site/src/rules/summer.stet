@@ -9,6 +9,7 @@ import ./laws {
   are_neighbors, has_melted, has_thawed, is_confined_to, is_same_ice, is_unworked, is_water_still,
   is_within_capacity,
 }
+import ./undo { has_drawn_one_line, is_last_line, is_marked }
 import ./weather
 
 // A line can be undone for this long after its first meter of work.
@@ -28,11 +29,14 @@ pub type Summer {
   pub readonly marks: List<Mark> = [],
   pub readonly minute: Int = 0,
   // Whether the next meter of work carries on the last one's line.
-  is_line_open: Bool = false,
+  pub readonly is_line_open: Bool = false,
 }
   claim 0 <= @minute <= weather.summer_minutes
   // The crew never does more than the 80 m that it began with, and 40 m for each night's rest.
   claim @marks.size + @crew.effort <= 80 + 40 * (@minute / weather.minutes_per_day)
+  // Every mark belongs to a line, and none is on a shaft or under the camp.
+  claim if @marks.is_empty() { not @is_line_open } else { @marks[0].begins_line }
+  claim every mark in @marks { not @is_occupied(mark.to) }
   // The page can change a summer only through its methods, and these bind any that's added later.
   claim every method {
     is_same_ice(old @glacier, @glacier) and identical(@ponds, old @ponds)
@@ -45,6 +49,8 @@ pub type Summer {
   claim every method except [work, work_along, undo] {
     is_unworked(old @glacier, @glacier) and identical(@marks, old @marks)
   }
+  // The marks account for all of the crew's work on the ice, which goes just when they do.
+  claim every method { is_marked(old self, self) }
   // Only a passing minute moves water. The crew's work leaves it, the shafts and the camp alone.
   claim every method except [advance] {
     is_water_still(old @glacier, @glacier)
@@ -199,12 +205,29 @@ pub fn Summer.work(edit self, tool: Tool, spot: Spot, behind: Spot?) -> Outcome 
 pub fn Summer.end_line(edit self) { @is_line_open = false }
 
 pub fn Summer.can_undo(self) -> Bool {
+  claim result
+    == (not @is_over() and any first in 0..@marks.size {
+      is_last_line(@marks, first) and @minute - @marks[first].minute < 360
+    })
+
   first = @marks.last_where(mark => mark.begins_line) else return false
   not @is_over() and @minute - first.minute < undo_minutes
 }
 
 // Takes back the last line, if that can still be done.
 pub fn Summer.undo(edit self) {
+  claim if old @can_undo() {
+    is_last_line(old @marks, @marks.size)
+      and @marks == (old @marks)[..@marks.size]
+      and @crew.effort == min(old @crew.effort + old @marks.size - @marks.size, 80)
+      and not @is_line_open
+  } else {
+    identical(self, old self)
+  }
+
+  // The crew never gains more than the meters that it takes off the map, and never loses any.
+  claim 0 <= @crew.effort - old @crew.effort <= old @marks.size - @marks.size
+
   if not @can_undo() { return }
   while @marks.pop() is some(mark) {
     @crew.take_back(edit @glacier, mark.tool, mark.to, mark.depth)
@@ -231,6 +254,7 @@ pub fn Summer.work_along(edit self, tool: Tool, from: Spot, to: Spot) -> List<Ou
 
   claim is_only_along(crew.line(tool, from, to), tool, old self, self)
   claim has_no_gap(crew.line(tool, from, to), tool, old self, self)
+  claim has_drawn_one_line(old self, self)
 
   var spots = crew.line(tool, from, to)
   spec line = spots

@@ -1,8 +1,5 @@
-import ./crew { Tool }
 import ./fixtures { at, draw_line, grooved_summer, valley_summer }
-import ./grid
 import ./landscape
-import ./summer { Summer }
 
 fn run_to(edit summer: Summer, minute: Int) {
   while summer.minute < minute { summer.advance() }
