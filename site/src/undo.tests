@@ -269,3 +269,18 @@ test "a drag is one line, though the game is started and paused in the middle of
   tab.press("u")
   expect effort(tab) == "80 m" and tab.is_visible("Resume")
 }
+
+test "Enter begins a line and U undoes one, while Shift is still held from drawing" {
+  set_time_limit(120s)
+  tab = open_game()
+  point(tab, (70.5, 50.5))
+  tab.focus(ice())
+  tab.key_down("shift")
+  for (key, left) in [
+    ("right", 78), ("right", 77), ("right", 76), ("enter", 75), ("right", 74), ("right", 73),
+    ("ctrl+z", 73), ("meta+z", 73), ("u", 76), ("u", 80),
+  ] {
+    tab.press(key)
+    expect (key, effort(tab)) == (key, "{left} m")
+  }
+}
