@@ -1,4 +1,5 @@
 import test_tabs { BrowserTab, TestColor }
+import ./help
 import ./playing { color, draw, effort, ice, is_water, open_game, pixels, point, sapphire }
 
 with test_tabs
@@ -188,4 +189,31 @@ test "a key draws a meter in each of the eight ways that water runs" {
     tab.press_in(ice(), "shift+{key}")
     expect effort(tab) == "{78 - 2 * index} m" and color(tab, (x + across, y + down)).a > 200
   }
+}
+
+// What the page shows once a key has been pressed on the ice, after a meter of work. It leaves the
+// game ready for the next.
+fn after_key(tab: BrowserTab, key: Str) -> Text {
+  tab.press(if key.ends_with("1") { "2" } else { "1" })
+  draw(tab, [(70.5, 50.5)])
+  if key.ends_with("escape") { tab.press("l") }
+  tab.press(key)
+  shown = tab.screen()
+  for (sign, remedy) in [("[Pause]", "p"), ("[Fast, on]", "f"), ("[Look ahead, on]", "l")] {
+    if shown.contains(sign) { tab.press(remedy) }
+  }
+
+  while effort(tab) != "80 m" { tab.press("u") }
+  shown
+}
+
+test "any key that doesn't move the cursor does with Shift just what it does without" {
+  set_time_limit(5m)
+  tab = open_game()
+
+  // "?" is typed with Shift, and Ctrl+Shift+Z mustn't undo.
+  listed = help.commands.map(command => command.keys).filter(keys => keys is not ("?" | "mod+z"))
+  expect (listed + ["enter", "space"]).filter(
+    key => after_key(tab, "shift+{key}") != after_key(tab, key)
+  ) == []
 }
