@@ -67,11 +67,17 @@ fn run(shortcut: Shortcut) {
   }
 }
 
+// Shift may still be held from drawing, so it counts only in "?" and with Ctrl or Cmd.
+fn without_shift(event: KeyEvent) -> KeyEvent {
+  if not event.shift or event.key == "?" or event.ctrl or event.meta { return event }
+  KeyEvent { ..event, key: event.code.strip_prefix("Digit") else event.key, shift: false }
+}
+
 view Page() {
   var listener = shortcuts.Listener()
 
   fn press(event: KeyEvent) {
-    shortcut = @listener.press(event, help.commands) else return
+    shortcut = @listener.press(without_shift(event), help.commands) else return
     if not (shortcut is :look | :undo and event.repeat) { run(shortcut) }
   }
 

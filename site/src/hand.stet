@@ -97,7 +97,7 @@ task let_go_on_blur {
 fn keyed_spot() -> Spot { @cursor else game.season.ponds[0].spot }
 
 // Works on the cursor's square alone, as a click does.
-pub fn press_enter() {
+fn press_enter() {
   if game.is_looking { return game.stop_looking() }
   @cursor = keyed_spot()
   game.begin_line(@tool, keyed_spot())
@@ -105,7 +105,8 @@ pub fn press_enter() {
 }
 
 // The arrows move the cursor, and draw while Shift is held. The keys that go diagonally are those
-// at the corners of a number pad.
+// at the corners of a number pad. Enter and Space are here because a handler such as
+// `on.keydown.enter` isn't run while Shift is held.
 pub fn press_key(event: KeyEvent) {
   (across, down) = match event.key {
     "ArrowLeft" => (-1, 0)
@@ -116,7 +117,13 @@ pub fn press_key(event: KeyEvent) {
     "PageUp" => (1, -1)
     "End" => (-1, 1)
     "PageDown" => (1, 1)
+    "Enter" if not event.repeat => return press_enter()
     "Shift" | "Enter" => return
+    " " => {
+      event.prevent_default()
+      break_run()
+      return game.toggle_running()
+    }
     else => return break_run()
   }
 

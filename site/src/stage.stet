@@ -51,8 +51,6 @@ pub view Stage() {
       on.pointerleave={hand.leave(event)}
       on.blur={hand.let_go()}
       on.keydown={hand.press_key(event)}
-      on.keydown.enter={if not event.repeat { hand.press_enter() }}
-      on.keydown.space.prevent={game.toggle_running()}
       on.mount={await animate(element)}
     ></canvas>
     if ahead.is_foreseen { <div class="frame"><b>"Foreseen"</b></div> }
