@@ -26,3 +26,28 @@ test "a tent that has been washed away frees its ground" {
   tent = after_soaking(at(10, 10), 30, 21)
   expect tent.is_lost() and not tent.is_wet and not tent.stands_on(at(9, 11))
 }
+
+type Depth = Int where 0 <= it <= 12
+type Minutes = Int where 1 <= it <= 70
+
+test "a station is marked just while it stands and was harmed in its last 60 minutes" (
+  is_nearly_lost: Bool,
+  spells: [(Depth, Minutes); 8],
+) {
+  var tent = Station {
+    kind: :mess,
+    spot: at(10, 10),
+    damage: if is_nearly_lost { ruin - 400 } else { 0 },
+  }
+
+  var harms = List<Bool>()
+  for (depth, minutes) in spells {
+    var glacier = flat()
+    glacier.melt(tent.spot, depth)
+    for _ in 0..minutes {
+      tent.soak(glacier)
+      harms.push(depth >= 8)
+      expect tent.is_wet == (harms[max(harms.size - 60, 0)..].has(true) and not tent.is_lost())
+    }
+  }
+}
