@@ -1,6 +1,6 @@
 // A flood's mark on the page, as the clock runs.
 import test_tabs { BrowserTab, becomes_true, css }
-import ./playing { clock, draw, effort, open_game }
+import ./playing { clock, draw, draw_six_grooves, effort, listed, open_game, wait_for_outlook }
 
 with test_tabs
 
@@ -36,4 +36,35 @@ test "on Glacier 12 the mess tent is marked without a break, and the advice hold
   tab.click("Fast")
   expect time_when(tab, "Mess tent", is_marked: false) == "Day 2, 15:20"
   expect tab.texts(css(".camp li small"))[0] == "washed away"
+}
+
+test "looking ahead, a brief flood is marked for an hour, with no time given for the next" {
+  set_time_limit(120s)
+  tab = open_game()
+  draw_six_grooves(tab)
+  tab.press("l")
+  wait_for_outlook(tab)
+  for (hour, time, row, is_marked) in [
+    ("43", "Day 2, 23:00", "100% floods Day 2, 23:00", false),
+    ("44", "Night 2, 00:00", "99%", true),
+    ("45", "Night 2, 01:00", "99%", false),
+  ] {
+    tab.type("Hour to look at", hour)
+    expect clock(tab) == "Foreseen {time}" and marked(tab).has("Mess tent") == is_marked
+    expect tab.texts(css(".camp li:first-child :is(b, em)")).join(" ") == row
+  }
+}
+
+test "the frost doesn't wear a mark out, and the next flood comes when it was foretold" {
+  set_time_limit(5m)
+  tab = open_game()
+  tab.click("Fast")
+  tab.click("Start the thaw")
+  expect time_when(tab, "Ice radar", is_marked: true) == "Day 1, 21:20"
+  expect time_when(tab, "Ice radar", is_marked: false) == "Day 2, 05:00"
+  tab.click("Pause")
+  wait_for_outlook(tab)
+  expect listed(tab).any(row => row.starts_with("Ice radar: floods Day 2, 09:50"))
+  tab.click("Resume")
+  expect time_when(tab, "Ice radar", is_marked: true) == "Day 2, 09:50"
 }

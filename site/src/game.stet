@@ -169,8 +169,8 @@ task run_clock {
   }
 }
 
-// Returns how many of the minutes have passed. It stops at a station's first flood and at its loss,
-// so that even a slow screen shows those at the times that the outlook gave.
+// Returns how many of the minutes have passed. It stops where a station's mark comes or goes, and at
+// its loss, so that even a slow screen shows those at the times that the outlook gave.
 fn pass(minutes: Int) -> Int {
   claim never uses Summer.work
   claim never uses Summer.undo
@@ -192,5 +192,5 @@ fn pass(minutes: Int) -> Int {
 }
 
 fn camp_state() -> List<(Bool, Bool)> {
-  @season.stations.map(station => (station.damage > 0, station.is_lost()))
+  @season.stations.map(station => (station.is_flooding(), station.is_lost()))
 }

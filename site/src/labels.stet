@@ -31,14 +31,14 @@ pub view Labels(stage_width: Int) {
       <span
         class="tag station"
         class.warned={is_warned}
-        class.alarm={station.is_wet}
+        class.alarm={station.is_flooding()}
         class.lost={station.is_lost()}
       >
         if is_warned {
           <span role="img" aria-label="Flood coming"><Icon name={icons.triangle_alert}/></span>
         }
         {station.kind.label}
-        if station.is_wet {
+        if station.is_flooding() {
           <span class="flooding" class.inline={@is_small}>
             <span class.sr-only={@is_small}>" Flooding"</span> " " <b>"{station.condition()}%"</b>
           </span>

@@ -26,7 +26,7 @@ view Camp() {
     <ul>
       for index, station in ahead.season.stations key index {
         threats = ahead.latest.feeders(:station(index), ahead.season)
-        <li class.alarm={station.is_wet} class.lost={station.is_lost()}>
+        <li class.alarm={station.is_flooding()} class.lost={station.is_lost()}>
           <span>{station.kind.label}</span>
           <small>{trouble(station, threats)}</small>
           <b>"{station.condition()}%"</b>
@@ -58,7 +58,7 @@ view Warnings(warning: Warning) {
 
 fn trouble(station: Station, threats: [Text]) -> Text {
   if station.is_lost() { return "washed away" }
-  if station.is_wet { return "flooding" }
+  if station.is_flooding() { return "flooding" }
   match threats {
     [] => ""
     [pond] => "below {pond}"

@@ -19,7 +19,7 @@ pub fn advice(summer: Summer, survey: Survey, warnings: [Warning]) -> Text {
     return "Everything is frozen until 04:00, but the crew can still work."
   }
 
-  if summer.stations.first_where(station => station.is_wet) is some(station) {
+  if summer.stations.first_where(station => station.is_flooding()) is some(station) {
     return "The {station.kind.label.lower_ascii()} is flooding. Pack snow across the water that feeds it, or scrape it a drain."
   }
 

@@ -19,17 +19,26 @@ const worst_depth = 30
 // things.
 const ruin = worst_depth * 20 * 60
 
+// Water that hovers about the harmful depth would make a mark flash, so it outlasts the harm by
+// this many thawed minutes.
+const mark_minutes = 60
+
 pub type Station {
   pub readonly kind: Kind,
   pub readonly spot: Spot,
-  pub readonly is_wet: Bool = false,
+  // How many more thawed minutes without harm it takes to end its mark as flooding.
+  mark_left: Int = 0,
   pub readonly damage: Int = 0,
 }
-  claim 0 <= @damage <= ruin
+  claim 0 <= @damage <= ruin and 0 <= @mark_left <= 60
+  // Only a station that has been harmed, and still stands, is marked.
+  claim if @mark_left > 0 { 0 < @damage < ruin }
 
 pub fn Station.new(kind: Kind, spot: Spot) -> Station { Station { kind, spot } }
 
 pub fn Station.is_lost(self) -> Bool { @damage == ruin }
+
+pub fn Station.is_flooding(self) -> Bool { @mark_left > 0 }
 
 // A percentage, which is never rounded to 0 or to 100.
 pub fn Station.condition(self) -> Int {
@@ -52,14 +61,23 @@ pub fn Station.soak(edit self, glacier: Glacier) {
   claim @condition() <= old @condition()
   claim has_soaked(old self, self, glacier)
 
+  // No harm goes unmarked, and no mark comes without harm.
+  claim if @damage > old @damage { @is_flooding() != @is_lost() }
+  claim if @is_flooding() and not old @is_flooding() { @damage > old @damage }
+
   var depth = 0
   for spot in grid.patch(@spot) { depth = max(depth, glacier.cells[spot].water) }
 
-  if depth >= harmful_depth { @damage = min(@damage + min(depth, worst_depth), ruin) }
-  @is_wet = depth >= harmful_depth and @damage < ruin
+  if depth >= harmful_depth {
+    @damage = min(@damage + min(depth, worst_depth), ruin)
+    @mark_left = if @damage < ruin { mark_minutes } else { 0 }
+  } else if @mark_left > 0 {
+    @mark_left -= 1
+  }
 }
 
-// Whether a station is harmed and flagged if there's 8 mm of water under it, and is spared if not.
+// Whether a station is harmed if there's 8 mm of water under it, and then marked for 60 minutes
+// unless it's lost. If there isn't, it's spared, and its mark is a minute nearer its end.
 pub spec fn has_soaked(before: Station, after: Station, glacier: Glacier) -> Bool {
   is_flooded = any spot in 0..grid.spot_count {
     (spot == before.spot or are_neighbors(before.spot, spot)) and glacier.cells[spot].water >= 8
@@ -67,11 +85,12 @@ pub spec fn has_soaked(before: Station, after: Station, glacier: Glacier) -> Boo
 
   after.kind == before.kind
     and after.spot == before.spot
-    and after.is_wet == (is_flooded and after.damage < ruin)
     and if is_flooded and before.damage < ruin {
       // However deep the water is, a sound station lasts 20 hours in it.
-      after.damage > before.damage and (after.damage - before.damage) * 20 * 60 <= ruin
+      after.damage > before.damage
+        and (after.damage - before.damage) * 20 * 60 <= ruin
+        and after.mark_left == if after.damage < ruin { 60 } else { 0 }
     } else {
-      after.damage == before.damage
+      after.damage == before.damage and after.mark_left == max(before.mark_left - 1, 0)
     }
 }

@@ -18,13 +18,13 @@ test "deeper water does more harm, up to a point" {
   expect after_soaking(at(11, 9), 15, 10).condition() == 75
   expect after_soaking(at(11, 9), 30, 10).condition() == 50
   expect after_soaking(at(11, 9), 900, 10).condition() == 50
-  expect after_soaking(at(11, 9), 8, 1).is_wet
+  expect after_soaking(at(11, 9), 8, 1).is_flooding()
 }
 
 test "a tent that has been washed away frees its ground" {
   expect after_soaking(at(10, 10), 30, 19).stands_on(at(9, 11))
   tent = after_soaking(at(10, 10), 30, 21)
-  expect tent.is_lost() and not tent.is_wet and not tent.stands_on(at(9, 11))
+  expect tent.is_lost() and not tent.is_flooding() and not tent.stands_on(at(9, 11))
 }
 
 type Depth = Int where 0 <= it <= 12
@@ -47,7 +47,8 @@ test "a station is marked just while it stands and was harmed in its last 60 min
     for _ in 0..minutes {
       tent.soak(glacier)
       harms.push(depth >= 8)
-      expect tent.is_wet == (harms[max(harms.size - 60, 0)..].has(true) and not tent.is_lost())
+      expect tent.is_flooding()
+        == (harms[max(harms.size - 60, 0)..].has(true) and not tent.is_lost())
     }
   }
 }

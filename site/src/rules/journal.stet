@@ -114,7 +114,7 @@ fn camp_news(summer: Summer, survey: Survey) -> List<News> {
   }
 
   for station in summer.stations {
-    if station.is_wet { found.push(:flooded(station.kind.label.lower_ascii())) }
+    if station.is_flooding() { found.push(:flooded(station.kind.label.lower_ascii())) }
     if station.is_lost() { found.push(:lost(station.kind.label.lower_ascii())) }
   }
 

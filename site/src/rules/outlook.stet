@@ -93,20 +93,20 @@ pub fn Outlook.warnings(self, now: Int) -> List<Warning> {
   List.filled_by(@camps[0].size, index => @warning(index, now))
 }
 
-// Whether a station that's dry and standing is given the first minute at which it's neither, and
+// Whether a station that's unmarked and standing is given the first minute at which it isn't, and
 // one that's standing the first at which it's lost. No other time may be given.
 spec fn is_foretold(outlook: Outlook, index: Int, now: Int, warning: Warning) -> Bool {
   (start, camps) = (outlook.start, outlook.camps)
   station = camps[now - start][index]
-  is_flood_right = if station.is_wet or station.is_lost() {
+  is_flood_right = if station.is_flooding() or station.is_lost() {
     warning.flood is none
   } else {
     (every minute in now + 1..(warning.flood else start + camps.size) {
-      not camps[minute - start][index].is_wet and not camps[minute - start][index].is_lost()
+      not camps[minute - start][index].is_flooding() and not camps[minute - start][index].is_lost()
     })
       and if warning.flood is some(minute) {
         now < minute < start + camps.size
-          and (camps[minute - start][index].is_wet or camps[minute - start][index].is_lost())
+          and (camps[minute - start][index].is_flooding() or camps[minute - start][index].is_lost())
       }
   }
 
@@ -133,8 +133,10 @@ fn Outlook.warning(self, index: Int, now: Int) -> Warning {
   for minute in now + 1..=@end() {
     later = @camps[minute - @start][index]
 
-    // A flood that takes the last of a station in its first minute never leaves it marked as wet.
-    if not station.is_wet and warning.flood is none and (later.is_wet or later.is_lost()) {
+    // A flood that takes the last of a station in its first minute never leaves it marked.
+    if not station.is_flooding()
+        and warning.flood is none
+        and (later.is_flooding() or later.is_lost()) {
       warning.flood = minute
     }
 

@@ -55,7 +55,7 @@ test "the six grooves flood two tents, whose loss comes into view on day 3" {
   summer.advance()
 
   // The mess tent has dried out by now, and so it has another flood to come.
-  expect summer.stations[0].damage > 0 and not summer.stations[0].is_wet
+  expect summer.stations[0].damage > 0 and not summer.stations[0].is_flooding()
   expect times(summer)[..2] == [("Day 3, 12:10", "Day 4, 19:00"), ("", "Day 4, 12:50")]
 
   run_to(edit summer, 7200)
@@ -81,17 +81,20 @@ fn soaking(start: Int, depths: [Size]) -> Outlook {
   outlook
 }
 
-test "a tent that dries out is warned of its next flood" {
-  outlook = soaking(100, [0, 9, 9, 0, 0, 9, 0])
-  expect List.filled_by(8, minute => outlook.warnings(100 + minute)[0].flood else 0)
-    == [102, 102, 0, 0, 106, 106, 0, 0]
+fn dry(minutes: Size) -> List<Size> { List.filled(minutes, Size(0)) }
+
+test "a tent is warned of its next flood once its mark has gone, and not before" {
+  outlook = soaking(100, dry(1) + [9, 9] + dry(61) + [9] + dry(59) + [9, 0])
+  expect [100, 101, 102, 103, 162, 163, 164, 165, 224, 225, 226].map(
+    minute => outlook.warnings(minute)[0].flood else 0
+  ) == [102, 102, 0, 0, 0, 165, 165, 0, 0, 0, 0]
 }
 
 test "a flood that washes a tent away in its first minute is still warned of" {
-  outlook = soaking(0, List.filled(1199, Size(30)) + [0, 0, 30, 30])
-  expect outlook.warnings(1199) == [Warning { loss: 1202 }]
-  expect outlook.warnings(1200) == [Warning { flood: 1202, loss: 1202 }]
-  expect outlook.warnings(1202) == [Warning {}]
+  outlook = soaking(0, List.filled(1199, Size(30)) + dry(61) + [30, 30])
+  expect outlook.warnings(1258) == [Warning { loss: 1261 }]
+  expect outlook.warnings(1259) == [Warning { flood: 1261, loss: 1261 }]
+  expect outlook.warnings(1261) == [Warning {}]
 }
 
 test "a flood on the hour opens that stop, and one a minute later opens the next" {
@@ -118,7 +121,7 @@ fn check_comes_true(take start: Summer) {
     }
 
     for index, station in summer.stations {
-      has_begun = not before[index].is_wet and station.damage > before[index].damage
+      has_begun = not before[index].is_flooding() and station.damage > before[index].damage
       is_taken = station.is_lost() and not before[index].is_lost()
       expect (waiting[index].flood == summer.minute) == has_begun
       expect (waiting[index].loss == summer.minute) == is_taken

@@ -117,7 +117,7 @@ fn Summer.soak_lab(edit self, depth: Size, minutes: Int) {
 test "half an hour's flood costs the perfect score" {
   var summer = small_summer()
   summer.soak_lab(10, 30)
-  expect summer.stations[0].is_wet
+  expect summer.stations[0].is_flooding()
   expect summer.stations[0].condition() == 99 and summer.score() == 99
 }
 
