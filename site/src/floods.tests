@@ -1,5 +1,5 @@
-// A flood's mark on the page, as the clock runs.
-import test_tabs { BrowserTab, becomes_true, css }
+// A flood's mark and its field notes, as the clock runs.
+import test_tabs { BrowserTab, becomes_true, css, wait }
 import ./playing { clock, draw, draw_six_grooves, effort, listed, open_game, wait_for_outlook }
 
 with test_tabs
@@ -15,6 +15,11 @@ fn marked(tab: BrowserTab) -> List<Text> {
 fn time_when(tab: BrowserTab, name: Str, is_marked: Bool) -> Text {
   expect becomes_true(30s, () => marked(tab).has(name) == is_marked)
   clock(tab)
+}
+
+// The field notes that mention this, oldest first.
+fn notes_on(tab: BrowserTab, words: Str) -> List<Text> {
+  tab.texts(css(".notes li")).filter(note => note.contains(words)).reversed()
 }
 
 test "on Glacier 12 the mess tent is marked without a break, and the advice holds still" {
@@ -67,4 +72,34 @@ test "the frost doesn't wear a mark out, and the next flood comes when it was fo
   expect listed(tab).any(row => row.starts_with("Ice radar: floods Day 2, 09:50"))
   tab.click("Resume")
   expect time_when(tab, "Ice radar", is_marked: true) == "Day 2, 09:50"
+  wait(1s)
+  expect notes_on(tab, "radar") == [
+    "Day 1, 21:20 The ice radar is standing in water.",
+    "Day 2, 04:00 The ice radar is standing in water.",
+  ]
+}
+
+test "each day's flood is noted at its first minute, and a loss at its own" {
+  set_time_limit(10m)
+  tab = open_game()
+  draw_six_grooves(tab)
+  tab.click("Fast")
+  tab.click("Start the thaw")
+  wait(71s)
+  expect notes_on(tab, "in water") == [
+    "Day 2, 18:50 The bunk tent is standing in water.",
+    "Day 2, 23:00 The mess tent is standing in water.",
+    "Day 3, 04:00 The bunk tent is standing in water.",
+    "Day 3, 12:10 The mess tent is standing in water.",
+    "Day 4, 04:00 The mess tent is standing in water.",
+    "Day 4, 04:00 The bunk tent is standing in water.",
+  ]
+
+  expect notes_on(tab, "washed away") == [
+    "Day 4, 12:50 The bunk tent has been washed away.",
+    "Day 4, 19:00 The mess tent has been washed away.",
+  ]
+
+  expect tab.is_visible("Damp, but still here: 60%")
+  expect tab.texts(css(".budget dd")) == ["296,170", "50,446", "245,724"]
 }
