@@ -24,7 +24,7 @@ import ./stage { Stage }
 import ./toolbar { Toolbar }
 
 // No handler or task can get round the methods whose claims cover the water and the crew.
-claim never uses Summer.advance except [game.pass, outlook.foresee]
+claim never uses Summer.advance except [game.pass_minute, outlook.foresee]
 claim never uses Glacier.melt except [summer.spread_melt, landscape.generate]
 claim never uses summer.spread_melt except [Summer.advance]
 claim never uses Glacier.open_shaft except [landscape.generate]
@@ -41,7 +41,8 @@ claim never uses Glacier.unpack except [Summer.undo]
 // the clock writes the field notes and the best score.
 claim never uses Summer.work except [game.begin_line, game.extend_line]
 claim never uses Summer.undo except [game.undo_line]
-claim never uses Journal.observe except [game.pass]
+claim never uses Journal.observe except [game.pass_minute]
+claim never uses game.pass_minute except [game.pass]
 claim never uses records.remember except [game.pass]
 
 // A summer is only replaced if there's nothing to lose, or the player has agreed.

@@ -169,8 +169,8 @@ task run_clock {
   }
 }
 
-// Returns how many of the minutes have passed. It stops where a station's mark comes or goes, and at
-// its loss, so that even a slow screen shows those at the times that the outlook gave.
+// Returns how many of the minutes have passed. It stops where a station's mark comes or goes, and
+// at its loss, so that even a slow screen shows those at the times that the outlook gave.
 fn pass(minutes: Int) -> Int {
   claim never uses Summer.work
   claim never uses Summer.undo
@@ -178,17 +178,25 @@ fn pass(minutes: Int) -> Int {
   before = camp_state()
   var passed = 0
   while passed < minutes and not @season.is_over() and camp_state() == before {
-    @season.advance()
+    pass_minute()
     passed += 1
-    if @season.minute % survey.interval == 0 {
-      @latest.repeat(@season)
-      @diary.observe(@season, @latest)
-    }
   }
 
   @water.follow(@season.glacier, passed)
   if @season.is_over() { records.remember(@number, @season.score()) }
   passed
+}
+
+fn pass_minute() {
+  // The field notes see every minute once it has passed, so none of them is late.
+  claim Summer.advance.calls.size == 1
+  claim after Summer.advance(_) returned _ { Journal.observe called }
+
+  @season.advance()
+  if @season.minute % survey.interval == 0 {
+    @latest.repeat(@season)
+    @diary.observe(@season, @latest)
+  }
 }
 
 fn camp_state() -> List<(Bool, Bool)> {

@@ -1,4 +1,5 @@
 // The field notes, which tell the story of a summer from its surveys.
+import ./camp { Kind }
 import ./course { Course }
 import ./grid { Spot }
 import ./summer { Summer }
@@ -9,8 +10,8 @@ pub type News =
   | spilled(pond: Text)
   | captured(pond: Text, by: Text)
   | overwhelmed(shaft: Text)
-  | flooded(station: Text)
-  | lost(station: Text)
+  | flooded(station: Kind)
+  | lost(station: Kind)
 
 pub data Note { minute: Int, news: News }
 
@@ -19,8 +20,8 @@ pub fn News.sentence(self) -> Text {
     :spilled(pond) => "{pond} has spilled, and is cutting a river."
     :captured(pond, by) => "{by}’s river has captured {pond}’s."
     :overwhelmed(shaft) => "The {shaft} is overwhelmed, and can take no more."
-    :flooded(station) => "The {station} is standing in water."
-    :lost(station) => "The {station} has been washed away."
+    :flooded(station) => "The {station.label.lower_ascii()} is standing in water."
+    :lost(station) => "The {station.label.lower_ascii()} has been washed away."
   }
 }
 
@@ -35,6 +36,12 @@ pub type Journal { pub readonly notes: List<Note> = [] }
 pub fn Journal.new() -> Journal { Journal {} }
 
 pub fn Journal.observe(edit self, summer: Summer, survey: Survey) {
+  claim is_up_to_date(@notes, summer)
+  claim @notes.size >= old @notes.size and @notes[..old @notes.size] == old @notes
+  claim every index in old @notes.size..@notes.size {
+    is_due(@notes[index], @notes[..index], summer)
+  }
+
   today = weather.day_of(summer.minute)
   for news in river_news(summer, survey) + camp_news(summer, survey) {
     is_known = @notes.any(
@@ -43,6 +50,37 @@ pub fn Journal.observe(edit self, summer: Summer, survey: Survey) {
     )
     if not is_known { @notes.push(Note { minute: summer.minute, news }) }
   }
+}
+
+// Whether each station that's marked as flooding has a note from today, and each that's lost has
+// one.
+spec fn is_up_to_date(notes: [Note], summer: Summer) -> Bool {
+  every station in summer.stations {
+    (not station.is_flooding() or has_flood_note(notes, station.kind, summer.minute))
+      and (not station.is_lost() or has_loss_note(notes, station.kind))
+  }
+}
+
+// Whether a new note gives the time now and, if it's on a station, is true and not yet told.
+spec fn is_due(note: Note, earlier: [Note], summer: Summer) -> Bool {
+  note.minute == summer.minute and match note.news {
+    :flooded(kind) => summer.stations.any(station => station.kind == kind and station.is_flooding())
+      and not has_flood_note(earlier, kind, summer.minute)
+    :lost(kind) => summer.stations.any(station => station.kind == kind and station.is_lost())
+      and not has_loss_note(earlier, kind)
+    else => true
+  }
+}
+
+// A day runs from 04:00 to 04:00, and the summer's last moment belongs to the seventh.
+spec fn has_flood_note(notes: [Note], kind: Kind, minute: Int) -> Bool {
+  notes.any(
+    note => note.news == :flooded(kind) and min(note.minute / 1440, 6) == min(minute / 1440, 6)
+  )
+}
+
+spec fn has_loss_note(notes: [Note], kind: Kind) -> Bool {
+  notes.any(note => note.news == :lost(kind))
 }
 
 // Two rivers only meet once, even if the smaller one later outgrows the other.
@@ -114,8 +152,8 @@ fn camp_news(summer: Summer, survey: Survey) -> List<News> {
   }
 
   for station in summer.stations {
-    if station.is_flooding() { found.push(:flooded(station.kind.label.lower_ascii())) }
-    if station.is_lost() { found.push(:lost(station.kind.label.lower_ascii())) }
+    if station.is_flooding() { found.push(:flooded(station.kind)) }
+    if station.is_lost() { found.push(:lost(station.kind)) }
   }
 
   found
