@@ -193,10 +193,8 @@ fn pass_minute() {
   claim after Summer.advance(_) returned _ { Journal.observe called }
 
   @season.advance()
-  if @season.minute % survey.interval == 0 {
-    @latest.repeat(@season)
-    @diary.observe(@season, @latest)
-  }
+  if @season.minute % survey.interval == 0 { @latest.repeat(@season) }
+  @diary.observe(@season, @latest)
 }
 
 fn camp_state() -> List<(Bool, Bool)> {

@@ -1,9 +1,9 @@
-// The field notes, which tell the story of a summer from its surveys.
+// The field notes, which tell the story of a summer.
 import ./camp { Kind }
 import ./course { Course }
 import ./grid { Spot }
 import ./summer { Summer }
-import ./survey { Survey }
+import ./survey { Survey, interval }
 import ./weather
 
 pub type News =
@@ -35,6 +35,7 @@ pub type Journal { pub readonly notes: List<Note> = [] }
 
 pub fn Journal.new() -> Journal { Journal {} }
 
+// This is called each minute. The rivers and the shafts are only known from the surveys.
 pub fn Journal.observe(edit self, summer: Summer, survey: Survey) {
   claim is_up_to_date(@notes, summer)
   claim @notes.size >= old @notes.size and @notes[..old @notes.size] == old @notes
@@ -42,14 +43,25 @@ pub fn Journal.observe(edit self, summer: Summer, survey: Survey) {
     is_due(@notes[index], @notes[..index], summer)
   }
 
-  today = weather.day_of(summer.minute)
-  for news in river_news(summer, survey) + camp_news(summer, survey) {
-    is_known = @notes.any(
-      note => is_same_story(note.news, news)
-        and (not news.can_recur() or weather.day_of(note.minute) == today)
-    )
-    if not is_known { @notes.push(Note { minute: summer.minute, news }) }
+  if summer.minute % interval == 0 {
+    for news in river_news(summer, survey) + shaft_news(summer, survey) {
+      @add(news, summer.minute)
+    }
   }
+
+  for station in summer.stations {
+    if station.is_flooding() { @add(:flooded(station.kind), summer.minute) }
+    if station.is_lost() { @add(:lost(station.kind), summer.minute) }
+  }
+}
+
+// Notes some news, unless it's known.
+fn Journal.add(edit self, news: News, minute: Int) {
+  is_known = @notes.any(
+    note => is_same_story(note.news, news)
+      and (not news.can_recur() or weather.day_of(note.minute) == weather.day_of(minute))
+  )
+  if not is_known { @notes.push(Note { minute, news }) }
 }
 
 // Whether each station that's marked as flooding has a note from today, and each that's lost has
@@ -145,15 +157,10 @@ fn is_in_lake(spot: Spot, summer: Summer) -> Bool {
     .any(middle => grid.patch(middle).all(near => summer.glacier.cells[near].water >= lake_depth))
 }
 
-fn camp_news(summer: Summer, survey: Survey) -> List<News> {
+fn shaft_news(summer: Summer, survey: Survey) -> List<News> {
   var found = List<News>()
   for index, reading in survey.readings {
     if reading.is_overwhelmed { found.push(:overwhelmed(summer.glacier.shafts[index].name)) }
-  }
-
-  for station in summer.stations {
-    if station.is_flooding() { found.push(:flooded(station.kind)) }
-    if station.is_lost() { found.push(:lost(station.kind)) }
   }
 
   found

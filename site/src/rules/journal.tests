@@ -6,8 +6,7 @@ fn story(take summer: Summer, days: Int) -> List<Text> {
   var latest = Survey(summer), journal = Journal()
   for minute in 1..days * weather.minutes_per_day {
     summer.advance()
-    if minute % survey.interval != 0 { continue }
-    latest.repeat(summer)
+    if minute % survey.interval == 0 { latest.repeat(summer) }
     journal.observe(summer, latest)
   }
 
@@ -78,4 +77,33 @@ test "on any glacier, rivers that capture each other have come to the fork as ri
   }
 
   expect journal.notes.any(note => note.news is :spilled(_))
+}
+
+test "on any glacier, each station's notes are at the minutes that its harm calls for" {
+  set_time_limit(5m)
+  var summer = Summer(landscape.generate(each(1, 2, 3, 12)))
+  var latest = Survey(summer), journal = Journal()
+  var expected = List<Note>(), dry_minutes = summer.stations.map(_ => 60), noted = Set<(Int, Int)>()
+  while not summer.is_over() {
+    (before, is_thawed) = (copy summer.stations, summer.minute % 1440 < 21 * 60)
+    summer.advance()
+    if summer.minute % survey.interval == 0 { latest.repeat(summer) }
+    journal.observe(summer, latest)
+    for index, station in summer.stations {
+      if before[index].is_lost() { continue }
+      if is_thawed { dry_minutes[index] += 1 }
+      if station.damage > before[index].damage { dry_minutes[index] = 0 }
+      today = (index, min(summer.minute / 1440, 6))
+      if station.is_lost() {
+        expected.push(Note { minute: summer.minute, news: :lost(station.kind) })
+      } else if dry_minutes[index] < 60 and not noted.has(today) {
+        noted.add(today)
+        expected.push(Note { minute: summer.minute, news: :flooded(station.kind) })
+      }
+    }
+  }
+
+  expect expected.size > 5
+  expect journal.notes.filter(note => note.news is :flooded(_) | :lost(_)) == expected
+  expect journal.notes.all(note => expected.has(note) or note.minute % 30 == 0)
 }
