@@ -14,6 +14,11 @@ const sixGrooves = [
   [32, 6, 47, 15], [64, 11, 47, 15], [73, 30, 54, 37], [52, 49, 54, 37], [18, 44, 24, 31], [10, 20, 24, 31],
 ];
 
+// Each of these is made to give nothing, as when a phone is short of memory.
+const breakdowns = [
+  ["HTMLCanvasElement", "getContext"], ["CanvasRenderingContext2D", "fillRect"], ["HTMLCanvasElement", "toBlob"],
+];
+
 function setUp() {
   window.restored = new Set();
   addEventListener("contextrestored", (event) => restored.add(event.target), true);
@@ -35,23 +40,31 @@ await withPage({ flags, width: 390, height: 844, setUp }, async (page) => {
 
   const screenshot = async () => (await page.send("Page.captureScreenshot")).data;
 
-  async function checkReset(moment) {
-    let before;
-    await eventually("the page is still", async () => {
-      before = await screenshot();
-      await sleep(500);
-      return before === await screenshot();
-    });
-
+  async function reset() {
     await page.run(() => restored.clear());
     await page.sendToBrowser("Browser.crashGpuProcess");
     await eventually("every canvas has been lost and restored", () =>
       page.run(() => [...document.querySelectorAll("canvas")].every((it) => restored.has(it))));
+  }
+
+  async function stillScreenshot() {
+    let picture;
+    await eventually("the page is still", async () => {
+      picture = await screenshot();
+      await sleep(500);
+      return picture === await screenshot();
+    });
+
+    return picture;
+  }
+
+  async function checkReset(moment) {
+    const before = await stillScreenshot();
+    await reset();
     await eventually(`the page looks as it did ${moment}`, async () => before === await screenshot());
   }
 
-  async function savedMap() {
-    await page.click("Save the map");
+  async function takeSaved() {
     await eventually("the map is saved", () => page.run(() => saved.length > 0));
     return page.run(async () => new Uint8Array(await saved.pop().arrayBuffer()).join());
   }
@@ -70,10 +83,49 @@ await withPage({ flags, width: 390, height: 844, setUp }, async (page) => {
   await page.waitFor("floods Day 2, 18:50");
   await checkReset("before the thaw");
 
-  await page.click("Fast");
+  await page.click("Look ahead");
+  await page.waitFor("Foreseen");
+  await checkReset("while looking ahead");
+
+  // A reset while the clock runs has to leave the picture that another would paint afresh.
   await page.click("Start the thaw");
+  await reset();
+  await page.click("Pause");
+  await page.waitFor("outlook to");
+  await checkReset("while paused");
+
+  await page.click("Fast");
+  await page.click("Resume");
   await page.waitFor("Damp, but still here: 60%");
-  const map = await savedMap();
+
+  for (const [owner, method] of breakdowns) {
+    await page.run((owner, method) => {
+      const { prototype } = window[owner], original = prototype[method];
+      prototype[method] = (first) => method === "toBlob" ? first(null) : null;
+      window.mend = () => prototype[method] = original;
+    }, owner, method);
+    await page.click("Save the map");
+    await page.waitFor("The map couldn’t be drawn");
+    await page.run(() => mend());
+    assert.equal(await page.run(() => saved.length), 0);
+    await page.click("Play again");
+    await page.waitFor("Abandon this map without saving it?");
+    await page.click("Keep it");
+    await page.run(() => document.querySelector(".toast button").click());
+    await eventually("the notice has gone", async () => !await page.shows("The map couldn’t be drawn"));
+  }
+
+  await page.click("Save the map");
+  const map = await takeSaved();
   await checkReset("at the summer's end");
-  assert(await savedMap() === map, "The map that's saved after a reset is another picture.");
+  await page.click("Save the map");
+  assert(await takeSaved() === map, "The map that's saved after a reset is another picture.");
+
+  await page.run(() => addEventListener("contextlost", () => document.querySelector(".field button").click(), true));
+  await reset();
+  assert(await takeSaved() === map, "The map that's saved during a reset is another picture.");
+
+  // The map's names are painted again for a new width.
+  await page.resize(844, 390);
+  await checkReset("once the phone was turned");
 });

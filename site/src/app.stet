@@ -8,6 +8,7 @@ import ./calendar { Calendar }
 import ./game
 import ./hand
 import ./help { Help, Shortcut }
+import ./paint/chart
 import ./panels { Panels }
 import ./records
 import ./report { Report }
@@ -49,6 +50,10 @@ claim never uses records.remember except [game.pass]
 claim before game.begin(_) {
   game.has_work_to_lose returned false or dialog.confirm returned true
 }
+
+// A map only counts as saved once it has been handed to the browser, and a blank one never is.
+claim before game.note_map_saved() { Files.download called }
+claim before Files.download(_) { chart.is_painted returned true }
 
 var shows_help = false
 

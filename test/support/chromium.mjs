@@ -76,14 +76,16 @@ export async function withPage({ flags = [], width, height, isPhone = false, set
     const click = (label) => run((label) => {
       [...document.querySelectorAll("button")].find((it) => it.innerText.trim() === label).click();
     }, label);
+    const resize = (width, height) =>
+      send("Emulation.setDeviceMetricsOverride", { width, height, deviceScaleFactor: 1, mobile: isPhone });
 
     await send("Page.enable");
-    await send("Emulation.setDeviceMetricsOverride", { width, height, deviceScaleFactor: 1, mobile: isPhone });
+    await resize(width, height);
     await send("Emulation.setTouchEmulationEnabled", { enabled: isPhone });
     if (setUp) await send("Page.addScriptToEvaluateOnNewDocument", { source: `(${setUp})()` });
     await send("Page.navigate", { url: await serve() });
     await waitFor("Start the thaw");
-    await play({ send, sendToBrowser, run, shows, waitFor, click });
+    await play({ send, sendToBrowser, run, shows, waitFor, click, resize });
   } finally {
     browser.kill();
     await exit;

@@ -58,6 +58,9 @@ pub fn paint(pen: Pen, summer: Summer, water: Ripples, number: Int, shown_width:
   legend(pen)
 }
 
+// A canvas that the browser has lost, or has no memory for, ignores the paint and stays clear.
+pub fn is_painted(pen: Pen) -> Bool { pen.get_image_data(0, 0, 1, 1).data.list()[3] > 0 }
+
 // Shrinks what follows into a ruled frame, which leaves room for the title.
 fn frame(pen: Pen) {
   pen.translate(5.9, 2)
