@@ -1,10 +1,14 @@
 // The end of the summer: how the camp fared, and the map.
 import browser
 import icons { Icon }
+import widgets/toasts
 import ./game
 import ./paint/brush
 import ./paint/chart
 import ./shapes/lettering
+
+const picture_width = 2100
+const picture_height = 1400
 
 table verdict(score: Int) -> Str {
   100     => "Not one wet sock"
@@ -25,8 +29,8 @@ pub view Report() {
   </header>
   <canvas
     id="chart"
-    width="2100"
-    height="1400"
+    width={picture_width}
+    height={picture_height}
     role="img"
     aria-label="The drainage map"
     on.mount={await paint_map(element)}
@@ -40,23 +44,45 @@ pub view Report() {
 }
 
 var map_width = 0
+var resets = 0
 
-// It's painted again if the phone is turned, since the size of its names goes by its width.
+// The map is painted again if the phone is turned, since the size of its names goes by its width,
+// and if the browser resets its graphics, which wipes it and its pen.
+live version = (lettering.width_step(@map_width), @resets)
+
 fn paint_map(canvas: HTMLCanvasElement) {
-  pen = brush.pen_for(canvas) else return
   @map_width = canvas.client_width
   ResizeObserver(_ => @map_width = canvas.client_width).observe(canvas)
+  canvas.on_contextrestored(_ => @resets += 1)
   loop {
-    painted = lettering.width_step(@map_width)
-    chart.paint(pen, game.season, game.water, game.number, painted)
-    await until lettering.width_step(@map_width) != painted
+    painted = @version
+    _ = paint_on(canvas)
+    await until @version != painted
   }
+}
+
+fn paint_on(canvas: HTMLCanvasElement) -> brush.Pen? {
+  pen = try brush.pen_for(canvas)
+  chart.paint(pen, game.season, game.water, game.number, lettering.width_step(@map_width))
+  pen
 }
 
 fn save_map() {
   name = "glacier-{game.number}.png"
-  canvas = document.element("canvas#chart")
-  picture = (await canvas.blob("image/png")) else return
+  picture = (await map_picture())
+    else return toasts.show("The map couldn’t be drawn, so it hasn’t been saved.", kind: :error)
+
   Files.download(File([picture], name, type: "image/png"))
   game.note_map_saved()
+}
+
+// This paints a canvas of its own. One that's meant to be read is kept off the graphics card, so a
+// reset can't wipe it, or change how it's painted.
+fn map_picture() -> Blob? {
+  canvas = document.create_element("canvas")
+  canvas.width = picture_width
+  canvas.height = picture_height
+  _ = canvas.get_context("2d", will_read_frequently: true)
+  if not chart.is_painted(try paint_on(canvas)) { return none }
+  await canvas.blob("image/png")
 }

@@ -15,6 +15,9 @@ import ./rules/weather
 var pixels_per_meter = 10
 var stage_width = 840
 
+// A browser that resets its graphics gives each canvas back blank.
+var resets = 0
+
 fn follow_size(stage: HTMLElement) {
   ResizeObserver(_ => {
     @stage_width = stage.client_width
@@ -36,7 +39,7 @@ pub view Stage() {
       width={@width}
       height={@height}
       aria-hidden="true"
-      on.mount={paint_ice(element)}
+      on.mount={await paint_ice(element)}
     ></canvas>
     <canvas
       width={@width}
@@ -62,13 +65,17 @@ pub view Stage() {
 }
 
 fn paint_ice(canvas: HTMLCanvasElement) {
-  pen = brush.pen_for(canvas) else return
-  ice.paint(pen, game.season.glacier)
+  loop {
+    pen = brush.pen_for(canvas) else return
+    ice.paint(pen, game.season.glacier)
+    _ = await canvas.next_contextrestored()
+  }
 }
 
 fn animate(canvas: HTMLCanvasElement) {
   // If the last canvas went in the middle of a drag, it never heard the pointer being let go.
   hand.let_go()
+  canvas.on_contextrestored(_ => @resets += 1)
   loop {
     pen = brush.pen_for(canvas) else return
     scene.paint(pen, ahead.season, ahead.water, ahead.latest.courses)
@@ -79,4 +86,4 @@ fn animate(canvas: HTMLCanvasElement) {
 }
 
 // The picture is painted again only when this changes, so a paused game costs nothing.
-live version = (ahead.season.minute, game.revision, @pixels_per_meter)
+live version = (ahead.season.minute, game.revision, @pixels_per_meter, @resets)

@@ -9,7 +9,7 @@ import { setTimeout as sleep } from "node:timers/promises";
 
 // Asks until the answer is yes, since a busy machine may take a while.
 export async function eventually(what, isTrue) {
-  for (const end = Date.now() + 120_000; Date.now() < end; await sleep(100)) {
+  for (const end = Date.now() + 60_000; Date.now() < end; await sleep(100)) {
     if (await isTrue()) return;
   }
   throw new Error(`Gave up waiting until ${what}.`);
@@ -54,7 +54,7 @@ export async function withPage({ flags = [], width, height, isPhone = false, set
   const profile = mkdtempSync(join(tmpdir(), "rivers-"));
   const browser = spawn(process.env.CHROME_PATH ?? "chromium", [
     "--headless", "--remote-debugging-pipe", `--user-data-dir=${profile}`, ...flags,
-    ...(process.getuid() === 0 ? ["--no-sandbox"] : []), // Root can't have Chromium's sandbox.
+    ...(process.env.STET_NO_BROWSER_SANDBOX ? ["--no-sandbox"] : []),
   ], { stdio: ["ignore", "ignore", "ignore", "pipe", "pipe"] });
   const exit = once(browser, "exit");
   const sendToBrowser = connect(browser);
