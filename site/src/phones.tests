@@ -66,3 +66,59 @@ test "a sideways phone shows all of the ice with its controls, no smaller than w
 
   expect tab.is_visible("Start the thaw")
 }
+
+// Swipes as far as it can, from the middle of a 44-pixel strip beside the ice, or above or below
+// it.
+fn swipe(tab: BrowserTab, width: Int, height: Int, is_toward_notes: Bool) {
+  (stage, page) = (tab.bounding_box(ice()), tab.bounding_box(css("main")))
+  (x, bottom) = (F64(width) - 22.0, F64(height) - 22.0)
+  starts = [22.0, stage.y - 22.0, stage.y + stage.height + 22.0, bottom].filter(y => {
+    22.0 <= y <= bottom
+      and not stage.overlaps(BoundingBox { x: x - 22.0, y: y - 21.9, width: 44.0, height: 43.8 })
+  })
+
+  y = (if is_toward_notes { starts.last() } else { starts.first() })
+    else panic("no strip to swipe on")
+  tab.finger_down(css("main"), x - page.x, y - page.y)
+  tab.finger_move(
+    css("main"),
+    x - page.x,
+    (if is_toward_notes { 1.0 } else { F64(height - 1) }) - page.y,
+  )
+  tab.finger_up()
+}
+
+test "swipes off the ice go down to the field notes and back up to the toolbar, and cost nothing" {
+  set_time_limit(5m)
+  (width, height) = each((844, 390), (667, 375), (568, 320), (900, 500), (390, 844))
+  tab = open_phone(width, height)
+  for (goal, is_toward_notes) in [(".notes li", true), (".toolbar", false)] {
+    var swipes = 0
+    while not is_on_screen(tab.bounding_box(css(goal)), width, height) {
+      expect swipes < 10
+      swipe(tab, width, height, is_toward_notes)
+      swipes += 1
+    }
+
+    expect swipes > 0
+  }
+
+  expect effort(tab) == "80 m"
+}
+
+// The worst that scrolling can do is to leave equal strips above and below the ice.
+test "on a screen of any shape, no scrolling leaves less than a 44-pixel strip off the ice" {
+  set_time_limit(10m)
+  tab = open_phone(390, 844)
+  var stuck = List<(Int, Int)>()
+  for width in [320, 430, 560, 561, 740, 900, 901, 1000, 1001, 1366] {
+    for height in [240, 320, 430, 500, 501, 600, 680, 1024] {
+      tab.resize(width, height)
+      stage = tab.bounding_box(ice())
+      beside = max(stage.x, F64(width) - stage.x - stage.width)
+      if max(beside, (F64(height) - stage.height) / 2.0) < 44.0 { stuck.push((width, height)) }
+    }
+  }
+
+  expect stuck == []
+}
