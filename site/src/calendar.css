@@ -32,3 +32,11 @@ progress { grid-column: 1 / -1; height: 3px; --bar: currentColor; }
   ol { width: 100%; }
   li { flex: 1; width: auto; padding-inline: 3px; }
 }
+
+@media (560px < width <= 1000px) and (height <= 500px) {
+  .clock { flex: none; order: 1; }
+  .forecast { flex: 1 0 17rem; flex-flow: column-reverse; max-width: 23rem; margin-left: auto; }
+  small { max-width: none; }
+  ol { width: 100%; }
+  li { flex: 1; width: auto; padding-inline: 2px; }
+}

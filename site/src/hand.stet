@@ -22,8 +22,15 @@ pub fn choose(choice: Tool) {
 }
 
 fn point_of(event: PointerEvent) -> Point {
-  Point { x: event.x / event.width * F64(grid.columns), y: event.y / event.height * F64(grid.rows) }
+  Point {
+    x: meters(event.x / event.width, grid.columns),
+    y: meters(event.y / event.height, grid.rows),
+  }
 }
+
+// It's to the nearest centimeter, so that a point on the edge between two squares is in the same
+// one on a screen of any size.
+fn meters(part: F64, whole: Int) -> F64 { (part * F64(whole) * 100.0).round() / 100.0 }
 
 // While one finger draws, any others are ignored.
 fn is_stray(event: PointerEvent) -> Bool { @drag is some(held) and held.pointer != event.id }
