@@ -10,6 +10,7 @@ import ./paint/scene
 import ./pin { Pin }
 import ./rules/grid { columns, rows }
 import ./rules/weather
+import ./strip { Strip }
 
 // The canvases have about as many pixels as the screen gives them.
 var pixels_per_meter = 10
@@ -24,6 +25,8 @@ fn follow_size(stage: HTMLElement) {
     pixels = F64(stage.client_width) * window.device_pixel_ratio
     @pixels_per_meter = (pixels / F64(columns)).ceil().to_int_clamped(6, 24)
   }).observe(stage)
+
+  strip.follow_zoom(stage)
 }
 
 pub view Stage() {
@@ -58,6 +61,7 @@ pub view Stage() {
     ></canvas>
     if ahead.is_foreseen { <div class="frame"><b>"Foreseen"</b></div> }
     <Labels stage_width={@stage_width}/>
+    <Strip/>
     if hand.cursor is some(spot) {
       <Pin spot={spot}><div class="cursor {hand.tool.name}"></div></Pin>
     }
