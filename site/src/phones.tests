@@ -122,3 +122,15 @@ test "on a screen of any shape, no scrolling leaves less than a 44-pixel strip o
 
   expect stuck == []
 }
+
+test "the ice and its controls fit at each corner of the sideways layout's range" {
+  set_time_limit(5m)
+  tab = open_phone(844, 390)
+  wait_for_outlook(tab)
+  tab.tap("Look ahead")
+  for (width, height) in [(561, 320), (561, 500), (1000, 320), (1000, 500)] {
+    tab.resize(width, height)
+    check_controls(tab, width, height)
+    expect tab.is_visible(slider) and not tab.overflows_horizontally(css("html"))
+  }
+}
