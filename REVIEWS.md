@@ -1,5 +1,8 @@
 # Reviews
 
+The bugs in both of these have since been fixed, and the owner has answered their questions.
+README.md has the rules as they stand.
+
 ## 2027-01-08, of f623eb7
 
 Two bugs were found, both in the controls. None was found in the water, the outlook or the figures.
