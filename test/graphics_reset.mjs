@@ -1,7 +1,6 @@
 #!/usr/bin/env node
 // Crashes Chromium's graphics process, which wipes every canvas, and checks that nothing is lost.
 import assert from "node:assert/strict";
-import { setTimeout as sleep } from "node:timers/promises";
 import { eventually, withPage } from "./support/chromium.mjs";
 
 // A canvas is only lost if a GPU draws it, so these give Chromium one in software.
@@ -11,12 +10,14 @@ const flags = [
 ];
 
 const sixGrooves = [
-  [32, 6, 47, 15], [64, 11, 47, 15], [73, 30, 54, 37], [52, 49, 54, 37], [18, 44, 24, 31], [10, 20, 24, 31],
+  [32, 6, 47, 15], [64, 11, 47, 15], [73, 30, 54, 37], [52, 49, 54, 37],
+  [18, 44, 24, 31], [10, 20, 24, 31],
 ];
 
 // Each of these is made to give nothing, as when a phone is short of memory.
 const breakdowns = [
-  ["HTMLCanvasElement", "getContext"], ["CanvasRenderingContext2D", "fillRect"], ["HTMLCanvasElement", "toBlob"],
+  ["HTMLCanvasElement", "getContext"], ["CanvasRenderingContext2D", "fillRect"],
+  ["HTMLCanvasElement", "toBlob"],
 ];
 
 function setUp() {
@@ -38,7 +39,8 @@ function setUp() {
 await withPage({ flags, width: 390, height: 844, setUp }, async (page) => {
   await page.sendToBrowser("Browser.setDownloadBehavior", { behavior: "deny" });
 
-  const pictures = () => page.run(() => [...document.querySelectorAll("canvas")].map((it) => it.toDataURL()).join());
+  const pictures = () =>
+    page.run(() => [...document.querySelectorAll("canvas")].map((it) => it.toDataURL()).join());
 
   async function reset() {
     await page.run(() => restored.clear());
@@ -51,7 +53,10 @@ await withPage({ flags, width: 390, height: 844, setUp }, async (page) => {
     let seen;
     await eventually("the canvases are still", async () => {
       seen = await pictures();
-      await sleep(500);
+      for (let frame = 0; frame < 5; frame++) {
+        await page.run(() => new Promise(requestAnimationFrame));
+      }
+
       return seen === await pictures();
     });
 
@@ -61,7 +66,8 @@ await withPage({ flags, width: 390, height: 844, setUp }, async (page) => {
   async function checkReset(moment) {
     const before = await stillPictures();
     await reset();
-    await eventually(`every canvas looks as it did ${moment}`, async () => before === await pictures());
+    await eventually(`every canvas looks as it did ${moment}`, async () =>
+      before === await pictures());
   }
 
   async function takeSaved() {
@@ -69,7 +75,8 @@ await withPage({ flags, width: 390, height: 844, setUp }, async (page) => {
     return page.run(async () => new Uint8Array(await saved.pop().arrayBuffer()).join());
   }
 
-  const ice = await page.run(() => document.querySelector(".stage").getBoundingClientRect().toJSON());
+  const ice =
+    await page.run(() => document.querySelector(".stage").getBoundingClientRect().toJSON());
   const mouse = (type, column, row) => page.send("Input.dispatchMouseEvent", {
     type, button: "left", clickCount: 1,
     x: ice.x + (column + 0.5) * ice.width / 84, y: ice.y + (row + 0.5) * ice.height / 56,
@@ -118,7 +125,7 @@ await withPage({ flags, width: 390, height: 844, setUp }, async (page) => {
     await page.waitFor("Abandon this map without saving it?");
     await page.click("Keep it");
     await page.run(() => document.querySelector(".toast button").click());
-    await eventually("the notice has gone", async () => !await page.shows("The map couldn’t be drawn"));
+    await eventually("the notice has gone", async () => !await page.shows("The map couldn’t"));
   }
 
   await page.click("Save the map");
@@ -127,7 +134,9 @@ await withPage({ flags, width: 390, height: 844, setUp }, async (page) => {
   await page.click("Save the map");
   assert(await takeSaved() === map, "The map that's saved after a reset is another picture.");
 
-  await page.run(() => addEventListener("contextlost", () => document.querySelector(".field button").click(), true));
+  await page.run(() => {
+    addEventListener("contextlost", () => document.querySelector(".field button").click(), true);
+  });
   await reset();
   assert(await takeSaved() === map, "The map that's saved during a reset is another picture.");
 

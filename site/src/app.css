@@ -42,8 +42,9 @@ h1 { margin: 0; font-size: min(1.7rem, 6vw); font-style: italic; font-weight: 50
   main { grid-template-columns: minmax(0, 1fr); padding-inline: 8px; }
 }
 
-/* On a phone that's held sideways, the ice is as tall as fits under the header, with the toolbar and
-   the advice beside it. calendar.css, slider.css, stage.css and toolbar.css use the same sizes. */
+/* On a phone that's held sideways, the ice is as tall as fits under the header, with the toolbar
+   and the advice beside it. calendar.css, slider.css, stage.css and toolbar.css use the same
+   sizes. */
 @media (560px < width <= 1000px) and (height <= 500px) {
   main { grid-template-columns: minmax(0, 1fr); gap: 6px; padding: 6px 8px; }
   header { flex-wrap: nowrap; gap: 8px; }

@@ -20,7 +20,8 @@ async function serve() {
     const { pathname } = new URL(request.url, "http://localhost");
     try {
       const body = readFileSync(join(process.env.SITE, pathname === "/" ? "index.html" : pathname));
-      response.setHeader("content-type", pathname.endsWith(".js") ? "text/javascript" : "text/html");
+      const type = pathname.endsWith(".js") ? "text/javascript" : "text/html";
+      response.setHeader("content-type", type);
       response.end(body);
     } catch {
       response.writeHead(404).end();
@@ -76,8 +77,9 @@ export async function withPage({ flags = [], width, height, isPhone = false, set
     const click = (label) => run((label) => {
       [...document.querySelectorAll("button")].find((it) => it.innerText.trim() === label).click();
     }, label);
-    const resize = (width, height) =>
-      send("Emulation.setDeviceMetricsOverride", { width, height, deviceScaleFactor: 1, mobile: isPhone });
+    const resize = (width, height) => send("Emulation.setDeviceMetricsOverride", {
+      width, height, deviceScaleFactor: 1, mobile: isPhone,
+    });
 
     await send("Page.enable");
     await resize(width, height);
