@@ -1,6 +1,8 @@
 // A flood's mark and its field notes, as the clock runs.
 import test_tabs { BrowserTab, becomes_true, css, wait }
-import ./playing { clock, draw, draw_six_grooves, effort, listed, open_game, wait_for_outlook }
+import ./playing {
+  clock, draw, draw_six_grooves, effort, listed, open_game, slider, wait_for_outlook,
+}
 
 with test_tabs
 
@@ -54,7 +56,7 @@ test "looking ahead, a brief flood is marked for an hour, with no time given for
     ("44", "Night 2, 00:00", "99%", true),
     ("45", "Night 2, 01:00", "99%", false),
   ] {
-    tab.type("Hour to look at", hour)
+    tab.type(slider, hour)
     expect clock(tab) == "Foreseen {time}" and marked(tab).has("Mess tent") == is_marked
     expect tab.texts(css(".camp li:first-child :is(b, em)")).join(" ") == row
   }

@@ -1,9 +1,7 @@
 import test_tabs { BrowserTab, css, role, wait }
-import ./playing { draw, draw_six_grooves, open_game, wait_for_outlook }
+import ./playing { check_apart, draw_six_grooves, open_game, slider, to_pixels, wait_for_outlook }
 
 with test_tabs
-
-const slider = "Hour to look at"
 
 test "every station has its name, and a coming flood is marked unlike one that has come" {
   set_time_limit(120s)
@@ -25,19 +23,17 @@ test "every station has its name, and a coming flood is marked unlike one that h
 fn check_names(tab: BrowserTab, number: Int) {
   wait(500ms)
   stage = tab.bounding_box(css(".stage"))
-  boxes = tab.bounding_boxes(css(".stage .name, .frame b"))
-  for index, box in boxes {
-    expect boxes[..index].filter(other => other.overlaps(box)) == []
-  }
+  check_apart(tab.bounding_boxes(css(".stage .name, .frame b")))
 
   layout = tags.place(landscape.generate(number), stage.width.round().to_int_clamped())
   drawn = tab.bounding_boxes(css(".stage .name"))
-  scale = stage.width / 8400.0
   for index, name in layout.ponds + layout.shafts + layout.stations {
     (box, room) = (drawn[index], name.area())
     (x, y) = (box.x - stage.x, box.y - stage.y)
-    expect x > F64(room.left) * scale - 1.0 and x + box.width < F64(room.right) * scale + 1.0
-    expect y > F64(room.top) * scale - 1.0 and y + box.height < F64(room.bottom) * scale + 1.0
+    (left, top) = to_pixels((F64(room.left) / 100.0, F64(room.top) / 100.0), stage.width)
+    (right, bottom) = to_pixels((F64(room.right) / 100.0, F64(room.bottom) / 100.0), stage.width)
+    expect x > left - 1.0 and x + box.width < right + 1.0
+    expect y > top - 1.0 and y + box.height < bottom + 1.0
     expect box.height >= 10.0
   }
 }

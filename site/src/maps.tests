@@ -1,10 +1,18 @@
-// Holds every square of a saved map against the summer that it's meant to show.
-import test_tabs { TestColor }
+// Reads the final map, and holds every square of a saved one against the summer that it shows.
+import test_tabs { BrowserTab, TestColor, role }
 import ./pictures { Picture }
-import ./playing { around, spots_where }
+import ./playing { around, colors_on, spots_where, to_pixels }
 import ./rules/crew { Tool }
 import ./rules/grid { Spot, spot_count }
 import ./rules/summer { Summer }
+
+// The map shrinks the glacier into a frame, and this is where a place on the ice ends up.
+fn framed(place: (F64, F64)) -> (F64, F64) { (5.9 + 0.86 * place.0, 2.0 + 0.86 * place.1) }
+
+// The color that the map on the page gives to a place on the ice.
+pub fn map_color(tab: BrowserTab, place: (F64, F64)) -> TestColor {
+  colors_on(tab, role(:img, "The drainage map"), [framed(place)])[0]
+}
 
 // The percentage of a square that's in each of the map's inks.
 data Inks {
@@ -18,8 +26,8 @@ data Inks {
 
 // It looks at ten pixels by ten, which are 2 apart.
 fn inks_in(map: Picture, spot: Spot) -> Inks {
-  left = (25.0 * (5.9 + 0.86 * F64(grid.column_of(spot)))).to_int_clamped()
-  top = (25.0 * (2.0 + 0.86 * F64(grid.row_of(spot)))).to_int_clamped()
+  corner = to_pixels(framed((F64(grid.column_of(spot)), F64(grid.row_of(spot)))), 2100.0)
+  (left, top) = (corner.0.to_int_clamped(), corner.1.to_int_clamped())
   var inks = Inks {}
   for y in top + 1..top + 21 by 2 {
     for x in left + 1..left + 21 by 2 {

@@ -1,11 +1,9 @@
 // The page on touch screens of every shape.
 import test_tabs { BoundingBox, BrowserTab, css, open_blank_tab, wait }
-import ./playing { effort, ice, pixels, wait_for_outlook }
+import ./playing { check_apart, effort, ice, middle, pixels, slider, wait_for_outlook }
 import ./rules/fixtures { six_grooves }
 
 with test_tabs
-
-const slider = "Hour to look at"
 
 fn open_phone(width: Int, height: Int) -> BrowserTab {
   tab = open_blank_tab()
@@ -27,9 +25,7 @@ fn is_on_screen(box: BoundingBox, width: Int, height: Int) -> Bool {
 fn check_controls(tab: BrowserTab, width: Int, height: Int) {
   boxes = tab.bounding_boxes(css(".stage, .clock, .effort, .toolbar button, .slider input"))
   expect boxes.size >= 9 and boxes.filter(box => not is_on_screen(box, width, height)) == []
-  for index, box in boxes {
-    expect boxes[..index].filter(other => other.overlaps(box)) == []
-  }
+  check_apart(boxes)
 }
 
 test "a sideways phone shows all of the ice with its controls, no smaller than when upright" {
@@ -42,14 +38,10 @@ test "a sideways phone shows all of the ice with its controls, no smaller than w
   stage = tab.bounding_box(ice())
   expect stage.width >= upright.width and stage.height >= upright.height
   check_controls(tab, width, height)
-  names = tab.bounding_boxes(css(".stage .name"))
-  for index, name in names {
-    expect names[..index].filter(other => other.overlaps(name)) == []
-  }
+  check_apart(tab.bounding_boxes(css(".stage .name")))
 
   for (from, to) in six_grooves {
-    [start, end] = [from, to].map(((x, y)) => pixels(tab, (F64(x) + 0.5, F64(y) + 0.5)))
-      else panic("a groove has two ends")
+    (start, end) = (pixels(tab, middle(from)), pixels(tab, middle(to)))
     tab.finger_down(ice(), start.0, start.1)
     tab.finger_move(ice(), end.0, end.1)
     tab.finger_up()

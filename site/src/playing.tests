@@ -1,5 +1,5 @@
 // Steps and readings that the page tests share. Places are given in meters.
-import test_tabs { BrowserTab, TestColor, TestFile, becomes_true, css, open_tab, role, wait }
+import test_tabs { BoundingBox, BrowserTab, TestColor, TestFile, becomes_true, css, open_tab, wait }
 import ./rules/fixtures { six_grooves }
 import ./rules/grid { Spot }
 
@@ -7,17 +7,25 @@ import ./rules/grid { Spot }
 pub const sapphire = (32.5, 6.5)
 pub const gullet = (47.5, 15.5)
 
+pub const slider = "Hour to look at"
+
 pub fn open_game(address: Str = "/") -> BrowserTab {
   tab = open_tab(address)
   tab.set_frame_rate(4)
   tab
 }
 
-pub fn ice() -> Text { role(:img, "The ice") }
+// This finds the ice whether it's the present's or foreseen.
+pub fn ice() -> Text { css(".stage canvas[role=img]") }
+
+// Where a place is in a picture of the whole glacier that's `width` pixels wide.
+pub fn to_pixels(place: (F64, F64), width: F64) -> (F64, F64) {
+  meter = width / 84.0
+  (place.0 * meter, place.1 * meter)
+}
 
 pub fn pixels(tab: BrowserTab, place: (F64, F64)) -> (F64, F64) {
-  meter = tab.bounding_box(ice()).width / 84.0
-  (place.0 * meter, place.1 * meter)
+  to_pixels(place, tab.bounding_box(ice()).width)
 }
 
 pub fn point(tab: BrowserTab, place: (F64, F64)) {
@@ -32,7 +40,7 @@ pub fn draw(tab: BrowserTab, places: [(F64, F64)]) {
   tab.pointer_up()
 }
 
-fn middle(square: (Int, Int)) -> (F64, F64) { (F64(square.0) + 0.5, F64(square.1) + 0.5) }
+pub fn middle(square: (Int, Int)) -> (F64, F64) { (F64(square.0) + 0.5, F64(square.1) + 0.5) }
 
 pub fn draw_six_grooves(tab: BrowserTab) {
   for (from, to) in six_grooves { draw(tab, [middle(from), middle(to)]) }
@@ -55,10 +63,19 @@ pub fn listed(tab: BrowserTab) -> List<Text> {
 
 pub fn clock(tab: BrowserTab) -> Text { tab.texts(css(".clock")).join("") }
 
+// The colors that a canvas has now at each of these places.
+pub fn colors_on(tab: BrowserTab, canvas: Str, places: [(F64, F64)]) -> List<TestColor> {
+  width = tab.bounding_box(canvas).width
+  places.map(place => {
+    (x, y) = to_pixels(place, width)
+    tab.color_at(canvas, x, y)
+  })
+}
+
+// The ice's color at a place, once it has had time to be painted.
 pub fn color(tab: BrowserTab, place: (F64, F64)) -> TestColor {
   wait(500ms)
-  (x, y) = pixels(tab, place)
-  tab.color_at(ice(), x, y)
+  colors_on(tab, ice(), [place])[0]
 }
 
 pub fn is_water(seen: TestColor) -> Bool { seen.a == 255 and seen.b > seen.r + 120 }
@@ -75,6 +92,12 @@ pub fn save_map_from(tab: BrowserTab) -> List<TestFile> {
   }
 
   tab.downloads()
+}
+
+pub fn check_apart(boxes: [BoundingBox]) {
+  for index, box in boxes {
+    expect boxes[..index].filter(other => other.overlaps(box)) == []
+  }
 }
 
 pub fn spots_where(is_wanted: fn(Spot) -> Bool) -> List<Spot> {

@@ -1,5 +1,5 @@
-import test_tabs { BrowserTab, TestColor, css, role, wait }
-import ./maps { check_map }
+import test_tabs { BrowserTab, TestColor, css, wait }
+import ./maps { check_map, map_color }
 import ./pictures { Picture }
 import ./playing { draw, gullet, open_game, sapphire, save_map_from }
 import ./rules/fixtures { at }
@@ -11,10 +11,8 @@ import ./shapes/streams
 with test_tabs
 
 fn ink_at(tab: BrowserTab, spot: Spot) -> TestColor {
-  map = role(:img, "The drainage map")
-  meter = tab.bounding_box(map).width / 84.0
   place = streams.meander(spot)
-  tab.color_at(map, (5.9 + 0.86 * place.x) * meter, (2.0 + 0.86 * place.y) * meter)
+  map_color(tab, (place.x, place.y))
 }
 
 test "a summer ends with its figures, and a map of what was dug and what flowed" {

@@ -1,17 +1,14 @@
 // Looking ahead.
-import test_tabs { BrowserTab, css, role, wait }
+import test_tabs { BrowserTab, css, wait }
+import ./maps { map_color }
 import ./playing {
-  clock, color, draw, draw_six_grooves, effort, ice, is_water, open_game, pixels, point,
+  clock, color, draw, draw_six_grooves, effort, ice, is_water, open_game, point, slider,
   wait_for_outlook,
 }
 import ./rules/fixtures { grooved_summer }
 import ./rules/grid
 
 with test_tabs
-
-const slider = "Hour to look at"
-
-fn any_ice() -> Text { css("canvas[role=img]") }
 
 fn is_looking(tab: BrowserTab) -> Bool { tab.attribute("Look ahead", "aria-pressed") == "true" }
 
@@ -67,16 +64,15 @@ test "an hour shows its own camp, gauges and water, and a drag there only brings
   expect effort(tab) == "6 m" and tab.count(css(".notes li")) == 1
 
   // A screen reader is told too, wherever it is.
-  expect tab.name_of(any_ice()) == "The ice, as foreseen for Day 2, 22:00"
+  expect tab.name_of(ice()) == "The ice, as foreseen for Day 2, 22:00"
   expect tab.attribute(slider, "aria-valuetext") == "Day 2, 22:00, foreseen"
   expect tab.has_text(css(".advice[role=status]"), "This hasn’t happened yet")
   expect tab.count(css("aside h2"), showing: "foreseen") == 3
 
-  wait(500ms)
-  meter = tab.bounding_box(any_ice()).width / 84.0
-  expect is_water(tab.color_at(any_ice(), 42.5 * meter, 30.5 * meter))
-  tab.point_at(any_ice(), 40.5 * meter, 3.5 * meter)
+  expect is_water(color(tab, (42.5, 30.5)))
+  point(tab, (40.5, 3.5))
   tab.pointer_down()
+  expect tab.name_of(ice()) == "The ice"
   point(tab, (49.5, 3.5))
   tab.pointer_up()
   wait(1s)
@@ -91,17 +87,17 @@ fn come_back(tab: BrowserTab, way: WayBack) {
     :button => tab.click("Look ahead")
     :letter => tab.press("l")
     :escape => tab.press("escape")
-    :enter => tab.press_in(any_ice(), "enter")
-    :shift_arrow => tab.press_in(any_ice(), "shift+right")
+    :enter => tab.press_in(ice(), "enter")
+    :shift_arrow => tab.press_in(ice(), "shift+right")
     :held_arrow => {
-      tab.focus(any_ice())
+      tab.focus(ice())
       for key in ["shift", "right"] { tab.key_down(key) }
       for _ in 0..3 { tab.key_repeat("right") }
       for key in ["right", "shift"] { tab.key_up(key) }
     }
     :finger => {
-      tab.finger_down(any_ice(), 500.0, 30.0)
-      tab.finger_move(any_ice(), 600.0, 30.0)
+      tab.finger_down(ice(), 500.0, 30.0)
+      tab.finger_move(ice(), 600.0, 30.0)
       tab.finger_up()
     }
   }
@@ -119,6 +115,7 @@ test "each way back leaves the game paused, and spends nothing" {
     come_back(tab, way)
     wait(500ms)
     expect (way, is_looking(tab), clock(tab), effort(tab)) == (way, false, "Day 1, 04:30", "80 m")
+    expect tab.name_of(ice()) == "The ice"
   }
 
   point(tab, (40.5, 3.5))
@@ -164,7 +161,7 @@ test "a mouse or a finger moves the slider on a phone, and nothing shifts under 
   set_time_limit(120s)
   tab = open_game()
   tab.resize(each(320, 390), 740)
-  stage = tab.bounding_box(any_ice())
+  stage = tab.bounding_box(ice())
   look(tab)
   track = tab.bounding_box(slider)
   expect track.height >= 40.0 and track.width > 250.0
@@ -177,7 +174,7 @@ test "a mouse or a finger moves the slider on a phone, and nothing shifts under 
   tab.pointer_up()
   expect clock(tab) == "Foreseen Day 1, 05:00"
   tab.type(slider, "21")
-  expect tab.bounding_box(slider) == track and tab.bounding_box(any_ice()) == stage
+  expect tab.bounding_box(slider) == track and tab.bounding_box(ice()) == stage
   expect not tab.overflows_horizontally(css("html"))
   expect not tab.overflows_horizontally(css(".camp li"))
 }
@@ -222,7 +219,7 @@ test "looking at the summer's end doesn't end it, and it then ends as it would h
   look(tab)
   water: List<Text> = ["296,170", "50,446", "245,724"]
   expect clock(tab) == "Foreseen Summer’s end" and tab.texts(css(".budget dd")) == water
-  expect tab.is_visible(any_ice()) and tab.count(css("#chart")) == 0
+  expect tab.is_visible(ice()) and tab.count(css("#chart")) == 0
   expect tab.stored_keys(:local) == [] and tab.texts(css(".notes li")) == notes
 
   tab.click("Resume")
@@ -237,16 +234,10 @@ test "looking at the summer's end doesn't end it, and it then ends as it would h
   expect unseen.glacier.drained() == 245_724
 
   // Each station is drawn in its place, with a line in the camp's ink down to its name.
-  meter = tab.bounding_box(css("#chart")).width / 84.0
   for station in unseen.stations {
     place = grid.center(station.spot)
-    [body, line] = [0.3, 1.7].map(down => {
-      tab.color_at(
-        css("#chart"),
-        (5.9 + 0.86 * place.x) * meter,
-        (2.0 + 0.86 * (place.y + down)) * meter,
-      )
-    }) else panic("two colors")
+    [body, line] =
+      [0.3, 1.7].map(down => map_color(tab, (place.x, place.y + down))) else panic("two colors")
 
     expect (line.r, line.g, line.b) == (0x8f, 0x2a, 0x14)
     expect not [(0xf6, 0xef, 0xdd), (0xb9, 0xdb, 0xe4)].has((body.r, body.g, body.b))

@@ -1,6 +1,6 @@
 import test_tabs { BrowserTab, TestColor, wait }
 import ./playing {
-  around, color, draw, effort, gullet, ice, is_water, open_game, sapphire, spots_where,
+  around, color, colors_on, draw, effort, gullet, ice, is_water, open_game, sapphire, spots_where,
 }
 import ./rules/fixtures { at }
 import ./rules/grid { Spot }
@@ -36,8 +36,7 @@ test "a groove takes away a pond's red dots, and then fills with a river" {
 
 // The colors where a channel would cross each of these squares.
 fn colors_at(tab: BrowserTab, spots: [Spot]) -> List<TestColor> {
-  meter = tab.bounding_box(ice()).width / 84.0
-  spots.map(spot => tab.color_at(ice(), meander(spot).x * meter, meander(spot).y * meter))
+  colors_on(tab, ice(), spots.map(spot => (meander(spot).x, meander(spot).y)))
 }
 
 // How many of these are plain water. Any other has to be a glint, which is white over water.

@@ -2,8 +2,8 @@ import test_tabs { BrowserTab, TestColor, becomes_true, css, wait }
 import ./maps { check_grooves }
 import ./pictures { Picture }
 import ./playing {
-  clock, color, draw, draw_six_grooves, effort, gullet, ice, is_working_out, listed, open_game,
-  point, sapphire, save_map_from, wait_for_outlook,
+  clock, color, colors_on, draw, draw_six_grooves, effort, gullet, ice, is_working_out, listed,
+  middle, open_game, point, sapphire, save_map_from, wait_for_outlook,
 }
 import ./rules/fixtures { grooved_summer }
 
@@ -12,10 +12,8 @@ with test_tabs
 // The colors over the whole of the ice, three meters apart.
 fn picture(tab: BrowserTab) -> List<TestColor> {
   wait(500ms)
-  meter = tab.bounding_box(ice()).width / 84.0
-  List.filled_by(28 * 18, index => {
-    tab.color_at(ice(), (F64(index % 28 * 3) + 1.5) * meter, (F64(index / 28 * 3) + 1.5) * meter)
-  })
+  places = List.filled_by(28 * 18, index => middle((index % 28 * 3 + 1, index / 28 * 3 + 1)))
+  colors_on(tab, ice(), places)
 }
 
 test "the six grooves are undone one by one, back to a new summer" {
