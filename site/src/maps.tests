@@ -47,9 +47,13 @@ fn inks_in(map: Picture, spot: Spot) -> Inks {
   inks
 }
 
-pub fn check_map(map: Picture, summer: Summer) {
+fn inks_of(map: Picture) -> List<Inks> {
   expect (map.width, map.height) == (2100, 1400)
-  inks = List.filled_by(spot_count, spot => inks_in(map, spot))
+  List.filled_by(spot_count, spot => inks_in(map, spot))
+}
+
+pub fn check_map(map: Picture, summer: Summer) {
+  inks = inks_of(map)
   check_rivers(inks, summer)
   check_lakes(inks, summer)
   check_works(inks.map(ink => ink.groove), summer, :scrape)
@@ -60,11 +64,9 @@ pub fn check_map(map: Picture, summer: Summer) {
 
 // The Abyss is so wide that its black mouth is painted over the last meter of a groove.
 pub fn check_grooves(map: Picture, summer: Summer) {
-  inks = List.filled_by(spot_count, spot => inks_in(map, spot))
-  expect summer.marks.all(mark => inks[mark.to].groove > 0 or inks[mark.to].black > 90)
-  worked = summer.marks.flat_map(mark => [mark.from, mark.to])
-  expect spots_where(spot => inks[spot].groove > 0 and around(spot, near => not worked.has(near)))
-    == []
+  inks = inks_of(map)
+  mouths = spots_where(spot => inks[spot].black > 90)
+  check_works(inks.map(ink => ink.groove), summer, :scrape, painted_over: mouths)
 }
 
 // Whether a square is in a box that's centered `down` rows below `middle`.
@@ -118,10 +120,12 @@ fn check_lakes(inks: [Inks], summer: Summer) {
     == []
 }
 
-fn check_works(ink: [Int], summer: Summer, tool: Tool) {
+// A tool's ink is on each square that it worked, unless that's painted over, and nowhere else.
+fn check_works(ink: [Int], summer: Summer, tool: Tool, painted_over: [Spot] = []) {
   marks = summer.marks.filter(mark => mark.tool == tool)
   worked = marks.flat_map(mark => [mark.from, mark.to])
-  expect marks.size > 5 and marks.filter(mark => ink[mark.to] == 0) == []
+  expect marks.size > 5
+  expect marks.filter(mark => ink[mark.to] == 0 and not painted_over.has(mark.to)) == []
   expect spots_where(spot => ink[spot] > 0 and around(spot, near => not worked.has(near))) == []
 }
 

@@ -50,3 +50,7 @@ pub fn grooved_summer() -> Summer {
 
   summer
 }
+
+pub fn run_to(edit summer: Summer, minute: Int) {
+  while summer.minute < minute { summer.advance() }
+}

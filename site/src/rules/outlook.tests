@@ -1,4 +1,4 @@
-import ./fixtures { at, draw_line, grooved_summer }
+import ./fixtures { at, draw_line, grooved_summer, run_to }
 import ./landscape
 import ./glacier
 
@@ -13,10 +13,6 @@ fn times(summer: Summer) -> List<(Text, Text)> {
   outlook_of(summer)
     .warnings(summer.minute)
     .map(warning => (time(warning.flood), time(warning.loss)))
-}
-
-fn run_to(edit summer: Summer, minute: Int) {
-  while summer.minute < minute { summer.advance() }
 }
 
 test "an outlook runs to the second 04:00 after now, or to the summer's end" {

@@ -1,4 +1,4 @@
-import ./fixtures { at, flat, valley }
+import ./fixtures { at, draw_line, flat, valley }
 
 fn small_summer() -> Summer {
   var glacier = valley()
@@ -142,16 +142,10 @@ fn Summer.is_lab_exposed(self) -> Bool {
   reached.has(@stations[0].spot)
 }
 
-// Draws a line of snow as the page does, from its first square and then on through the others.
-fn Summer.draw_bank(edit self, places: [Spot]) {
-  _ = @work(:snow, places[0], none)
-  for index in 1..places.size { _ = @work_along(:snow, places[index - 1], places[index]) }
-}
-
 test "a ring holds though both of its halves begin on a tent's corner" {
   var summer = small_summer()
-  summer.draw_bank([at(7, 19), at(5, 21), at(5, 23), at(11, 23)])
-  summer.draw_bank([at(7, 19), at(9, 17), at(11, 17), at(11, 23)])
+  draw_line(edit summer, :snow, [(7, 19), (5, 21), (5, 23), (11, 23)])
+  draw_line(edit summer, :snow, [(7, 19), (9, 17), (11, 17), (11, 23)])
   expect not summer.is_lab_exposed()
 }
 
@@ -163,13 +157,13 @@ test "any ring round a tent holds, whichever way each side is drawn" (
 ) {
   var summer = small_summer()
   corners = [
-    at(8 - reach[0], 20 - reach[1]), at(8 + reach[2], 20 - reach[3]),
-    at(8 + reach[4], 20 + reach[5]), at(8 - reach[6], 20 + reach[7]),
+    (8 - reach[0], 20 - reach[1]), (8 + reach[2], 20 - reach[3]),
+    (8 + reach[4], 20 + reach[5]), (8 - reach[6], 20 + reach[7]),
   ]
   expect summer.is_lab_exposed()
   for side in 0..4 {
     ends = [corners[side], corners[(side + 1) % 4]]
-    summer.draw_bank(if is_reversed[side] { ends.reversed() } else { ends.list() })
+    draw_line(edit summer, :snow, if is_reversed[side] { ends.reversed() } else { ends.list() })
   }
 
   expect not summer.is_lab_exposed()

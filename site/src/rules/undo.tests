@@ -1,9 +1,5 @@
-import ./fixtures { at, draw_line, grooved_summer, valley_summer }
+import ./fixtures { at, draw_line, grooved_summer, run_to, valley_summer }
 import ./landscape
-
-fn run_to(edit summer: Summer, minute: Int) {
-  while summer.minute < minute { summer.advance() }
-}
 
 test "the six grooves come back one at a time, and leave a new summer" {
   var summer = grooved_summer()
