@@ -1,6 +1,7 @@
 import test_tabs { becomes_true, css, wait }
 import ./playing {
-  clock, draw, draw_six_grooves, effort, is_working_out, listed, open_game, wait_for_outlook,
+  clock, draw, draw_six_grooves, effort, is_working_out, listed, open_game, start_fast,
+  wait_for_outlook,
 }
 
 with test_tabs
@@ -54,8 +55,7 @@ test "a flood comes when it was foretold, and losses come into view at the thaw 
   set_time_limit(5m)
   tab = open_game()
   draw_six_grooves(tab)
-  tab.click("Fast")
-  tab.click("Start the thaw")
+  start_fast(tab)
   wait(16s)
   tab.click("Fast")
 

@@ -59,13 +59,9 @@ test "whatever has a tip can take the keyboard's focus" {
   expect tab.count(css("[data-tip]:not(button, [tabindex='0'])")) == 0
 }
 
-test "the toolbar keeps to one row on a small laptop, and the help opens at its top on a phone" {
+test "the toolbar keeps to one row on a small laptop" {
   set_time_limit(120s)
   tab = open_game()
   tab.resize(1000, 600)
   expect tab.bounding_box(css(".toolbar")).height < 50.0
-  tab.resize(360, 640)
-  tab.press("?")
-  wait(500ms)
-  expect tab.bounding_box(css("dialog h2")).y > 0.0
 }

@@ -1,4 +1,4 @@
-import test_tabs { css, wait }
+import test_tabs { wait }
 import ./playing { color, draw, effort, is_water, open_game, sapphire, wait_for_outlook }
 
 with test_tabs
@@ -34,13 +34,6 @@ test "starting over asks first, and then leaves nothing of the old summer" {
   tab.click("Abandon it")
   expect color(tab, (42.5, 6.5)).a == 0
   expect tab.screen() == fresh
-}
-
-test "the page fits a phone" {
-  set_time_limit(120s)
-  tab = open_game()
-  tab.resize(360, 740)
-  expect not tab.overflows_horizontally(css("html"))
 }
 
 test "the browser asks before a reload, once there's a summer to lose" {

@@ -1,7 +1,8 @@
 // A flood's mark and its field notes, as the clock runs.
 import test_tabs { BrowserTab, becomes_true, css, wait }
 import ./playing {
-  clock, draw, draw_six_grooves, effort, listed, open_game, slider, wait_for_outlook,
+  clock, draw, draw_six_grooves, effort, listed, look, open_game, play_to_end, slider, start_fast,
+  wait_for_outlook,
 }
 
 with test_tabs
@@ -24,13 +25,23 @@ fn notes_on(tab: BrowserTab, words: Str) -> List<Text> {
   tab.texts(css(".notes li")).filter(note => note.contains(words)).reversed()
 }
 
+test "a flooding station is flagged on the ice, in the list and in the advice" {
+  set_time_limit(5m)
+  tab = open_game()
+  draw(tab, [(64.5, 11.5), (53.5, 23.5)])
+  start_fast(tab)
+  wait(1s)
+  expect tab.texts(css(".camp .alarm span")) == ["Mess tent"]
+  expect tab.texts(css(".flooding b")) == tab.texts(css(".camp .alarm b"))
+  expect tab.has_text(css(".advice"), "The mess tent is flooding.")
+}
+
 test "on Glacier 12 the mess tent is marked without a break, and the advice holds still" {
   set_time_limit(5m)
   tab = open_game("/?glacier=12")
   draw(tab, [(2.5, 2.5)])
   expect effort(tab) == "79 m"
-  tab.click("Fast")
-  tab.click("Start the thaw")
+  start_fast(tab)
   expect time_when(tab, "Mess tent", is_marked: true) == "Day 1, 12:50"
 
   tab.click("Fast")
@@ -49,8 +60,7 @@ test "looking ahead, a brief flood is marked for an hour, with no time given for
   set_time_limit(120s)
   tab = open_game()
   draw_six_grooves(tab)
-  tab.press("l")
-  wait_for_outlook(tab)
+  look(tab)
   for (hour, time, row, is_marked) in [
     ("43", "Day 2, 23:00", "100% floods Day 2, 23:00", false),
     ("44", "Night 2, 00:00", "99%", true),
@@ -65,8 +75,7 @@ test "looking ahead, a brief flood is marked for an hour, with no time given for
 test "the frost doesn't wear a mark out, and the next flood comes when it was foretold" {
   set_time_limit(5m)
   tab = open_game()
-  tab.click("Fast")
-  tab.click("Start the thaw")
+  start_fast(tab)
   expect time_when(tab, "Ice radar", is_marked: true) == "Day 1, 21:20"
   expect time_when(tab, "Ice radar", is_marked: false) == "Day 2, 05:00"
   tab.click("Pause")
@@ -85,9 +94,7 @@ test "each day's flood is noted at its first minute, and a loss at its own" {
   set_time_limit(10m)
   tab = open_game()
   draw_six_grooves(tab)
-  tab.click("Fast")
-  tab.click("Start the thaw")
-  wait(71s)
+  play_to_end(tab)
   expect notes_on(tab, "in water") == [
     "Day 2, 18:50 The bunk tent is standing in water.",
     "Day 2, 23:00 The mess tent is standing in water.",

@@ -1,6 +1,8 @@
-// The page on touch screens of every shape.
+// The page on phones, and on touch screens of every shape.
 import test_tabs { BoundingBox, BrowserTab, css, open_blank_tab, wait }
-import ./playing { check_apart, effort, ice, middle, pixels, slider, wait_for_outlook }
+import ./playing {
+  check_apart, clock, draw, effort, ice, look, middle, open_game, pixels, slider, wait_for_outlook,
+}
 import ./rules/fixtures { six_grooves }
 
 with test_tabs
@@ -12,6 +14,59 @@ fn open_phone(width: Int, height: Int) -> BrowserTab {
   tab.visit("/")
   tab.set_frame_rate(4)
   tab
+}
+
+test "the page fits a phone" {
+  set_time_limit(120s)
+  tab = open_game()
+  tab.resize(360, 740)
+  expect not tab.overflows_horizontally(css("html"))
+}
+
+test "the help opens at its top on a phone" {
+  set_time_limit(120s)
+  tab = open_game()
+  tab.resize(360, 640)
+  tab.press("?")
+  wait(500ms)
+  expect tab.bounding_box(css("dialog h2")).y > 0.0
+}
+
+test "on a phone the Undo button is a finger wide, and the toolbar keeps to two rows" {
+  set_time_limit(120s)
+  tab = open_game()
+  for width in [320, 360, 375, 390, 430] {
+    tab.resize(width, 740)
+    draw(tab, [(70.5, 50.5)])
+    button = tab.bounding_box("Undo")
+    expect button.width >= 40.0 and button.height >= 40.0 and effort(tab) == "79 m"
+    expect tab.bounding_box(css(".toolbar")).height < 100.0
+    expect not tab.overflows_horizontally(css("html"))
+    tab.tap("Undo")
+    expect effort(tab) == "80 m"
+  }
+}
+
+test "a mouse or a finger moves the slider on a phone, and nothing shifts under it" {
+  set_time_limit(120s)
+  tab = open_game()
+  tab.resize(each(320, 390), 740)
+  stage = tab.bounding_box(ice())
+  look(tab)
+  track = tab.bounding_box(slider)
+  expect track.height >= 40.0 and track.width > 250.0
+  tab.finger_down(slider, track.width * 0.37, 20.0)
+  tab.finger_move(slider, track.width - 1.0, 20.0)
+  tab.finger_up()
+  expect clock(tab) == "Foreseen Day 3, 04:00"
+  tab.point_at(slider, 1.0, 20.0)
+  tab.pointer_down()
+  tab.pointer_up()
+  expect clock(tab) == "Foreseen Day 1, 05:00"
+  tab.type(slider, "21")
+  expect tab.bounding_box(slider) == track and tab.bounding_box(ice()) == stage
+  expect not tab.overflows_horizontally(css("html"))
+  expect not tab.overflows_horizontally(css(".camp li"))
 }
 
 fn is_on_screen(box: BoundingBox, width: Int, height: Int) -> Bool {

@@ -46,9 +46,25 @@ pub fn draw_six_grooves(tab: BrowserTab) {
   for (from, to) in six_grooves { draw(tab, [middle(from), middle(to)]) }
 }
 
+pub fn start_fast(tab: BrowserTab) {
+  tab.click("Fast")
+  tab.click("Start the thaw")
+}
+
+// A whole summer takes 70 seconds on Fast.
+pub fn play_to_end(tab: BrowserTab) {
+  start_fast(tab)
+  wait(71s)
+}
+
 pub fn is_working_out(tab: BrowserTab) -> Bool { tab.has_text(css(".camp h2"), "working out") }
 
 pub fn wait_for_outlook(tab: BrowserTab) { expect becomes_true(2s, () => not is_working_out(tab)) }
+
+pub fn look(tab: BrowserTab) {
+  tab.press("l")
+  wait_for_outlook(tab)
+}
 
 // A row for each station that has any, as "Bunk tent: floods Day 2, 18:50".
 pub fn listed(tab: BrowserTab) -> List<Text> {

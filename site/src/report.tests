@@ -1,7 +1,7 @@
 import test_tabs { BrowserTab, TestColor, css, wait }
 import ./maps { check_map, map_color }
 import ./pictures { Picture }
-import ./playing { draw, gullet, open_game, sapphire, save_map_from }
+import ./playing { draw, draw_six_grooves, gullet, open_game, play_to_end, sapphire, save_map_from }
 import ./rules/fixtures { at }
 import ./rules/grid { Spot }
 import ./rules/landscape
@@ -21,9 +21,7 @@ test "a summer ends with its figures, and a map of what was dug and what flowed"
   draw(tab, [sapphire, gullet])
   tab.click("Pack snow")
   draw(tab, [(2.5, 2.5), (8.5, 2.5)])
-  tab.click("Fast")
-  tab.click("Start the thaw")
-  wait(71s)
+  play_to_end(tab)
 
   var expected = Summer(landscape.generate(1))
   scraped = expected.work_along(:scrape, at(32, 6), at(47, 15)).count(outcome => outcome == :done)
@@ -53,9 +51,7 @@ test "a summer ends with its figures, and a map of what was dug and what flowed"
 test "a map that hasn't been saved isn't thrown away without asking" {
   set_time_limit(10m)
   tab = open_game()
-  tab.click("Fast")
-  tab.click("Start the thaw")
-  wait(71s)
+  play_to_end(tab)
   for button in ["Play again", "Start over", "Next glacier"] {
     tab.click(button)
     expect tab.is_visible("Abandon this map without saving it?")
@@ -65,4 +61,20 @@ test "a map that hasn't been saved isn't thrown away without asking" {
 
   tab.reload()
   expect tab.browser_messages() == ["Leave site?"]
+}
+
+test "the map draws each station in its place, with a line in the camp's ink down to its name" {
+  set_time_limit(10m)
+  tab = open_game()
+  draw_six_grooves(tab)
+  play_to_end(tab)
+  expect tab.is_visible("Damp, but still here: 60%")
+  for station in landscape.generate(1).stations {
+    place = grid.center(station.spot)
+    [body, line] =
+      [0.3, 1.7].map(down => map_color(tab, (place.x, place.y + down))) else panic("two colors")
+
+    expect (line.r, line.g, line.b) == (0x8f, 0x2a, 0x14)
+    expect not [(0xf6, 0xef, 0xdd), (0xb9, 0xdb, 0xe4)].has((body.r, body.g, body.b))
+  }
 }

@@ -1,21 +1,14 @@
 // Looking ahead.
 import test_tabs { BrowserTab, css, wait }
-import ./maps { map_color }
 import ./playing {
-  clock, color, draw, draw_six_grooves, effort, ice, is_water, open_game, point, slider,
+  clock, color, draw, draw_six_grooves, effort, ice, is_water, look, open_game, point, slider,
   wait_for_outlook,
 }
 import ./rules/fixtures { grooved_summer }
-import ./rules/grid
 
 with test_tabs
 
 fn is_looking(tab: BrowserTab) -> Bool { tab.attribute("Look ahead", "aria-pressed") == "true" }
-
-fn look(tab: BrowserTab) {
-  tab.press("l")
-  wait_for_outlook(tab)
-}
 
 // All that's foreseen in figures.
 fn figures(tab: BrowserTab) -> List<Text> {
@@ -157,28 +150,6 @@ test "the help lists L, and closing it doesn't close the look ahead, but a new s
   }
 }
 
-test "a mouse or a finger moves the slider on a phone, and nothing shifts under it" {
-  set_time_limit(120s)
-  tab = open_game()
-  tab.resize(each(320, 390), 740)
-  stage = tab.bounding_box(ice())
-  look(tab)
-  track = tab.bounding_box(slider)
-  expect track.height >= 40.0 and track.width > 250.0
-  tab.finger_down(slider, track.width * 0.37, 20.0)
-  tab.finger_move(slider, track.width - 1.0, 20.0)
-  tab.finger_up()
-  expect clock(tab) == "Foreseen Day 3, 04:00"
-  tab.point_at(slider, 1.0, 20.0)
-  tab.pointer_down()
-  tab.pointer_up()
-  expect clock(tab) == "Foreseen Day 1, 05:00"
-  tab.type(slider, "21")
-  expect tab.bounding_box(slider) == track and tab.bounding_box(ice()) == stage
-  expect not tab.overflows_horizontally(css("html"))
-  expect not tab.overflows_horizontally(css(".camp li"))
-}
-
 test "an hour that was looked at in the middle of a day comes true when the game runs on" {
   set_time_limit(5m)
   tab = open_game()
@@ -232,16 +203,6 @@ test "looking at the summer's end doesn't end it, and it then ends as it would h
   while not unseen.is_over() { unseen.advance() }
   expect tab.texts(css(".camp li b")) == unseen.stations.map(station => "{station.condition()}%")
   expect unseen.glacier.drained() == 245_724
-
-  // Each station is drawn in its place, with a line in the camp's ink down to its name.
-  for station in unseen.stations {
-    place = grid.center(station.spot)
-    [body, line] =
-      [0.3, 1.7].map(down => map_color(tab, (place.x, place.y + down))) else panic("two colors")
-
-    expect (line.r, line.g, line.b) == (0x8f, 0x2a, 0x14)
-    expect not [(0xf6, 0xef, 0xdd), (0xb9, 0xdb, 0xe4)].has((body.r, body.g, body.b))
-  }
 
   over = tab.screen()
   tab.press("l")

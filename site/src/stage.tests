@@ -1,6 +1,7 @@
 import test_tabs { BrowserTab, TestColor, wait }
 import ./playing {
   around, color, colors_on, draw, effort, gullet, ice, is_water, open_game, sapphire, spots_where,
+  start_fast,
 }
 import ./rules/fixtures { at }
 import ./rules/grid { Spot }
@@ -68,8 +69,7 @@ test "the picture has water in the ponds and along the rivers, and none on the d
   tab = open_game()
   draw(tab, [sapphire, gullet])
   draw(tab, [(73.5, 30.5), (54.5, 37.5)])
-  tab.click("Fast")
-  tab.click("Start the thaw")
+  start_fast(tab)
   wait(5s)
   tab.click("Pause")
   wait(500ms)

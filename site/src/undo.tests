@@ -3,7 +3,7 @@ import ./maps { check_grooves }
 import ./pictures { Picture }
 import ./playing {
   clock, color, colors_on, draw, draw_six_grooves, effort, gullet, ice, is_working_out, listed,
-  middle, open_game, point, sapphire, save_map_from, wait_for_outlook,
+  look, middle, open_game, point, sapphire, save_map_from, start_fast, wait_for_outlook,
 }
 import ./rules/fixtures { grooved_summer }
 
@@ -76,8 +76,7 @@ test "a line as long as the one that was just undone gets an outlook of its own"
 test "while looking ahead, an Undo that's on offer only brings back the present" {
   set_time_limit(120s)
   tab = open_game()
-  tab.press("l")
-  wait_for_outlook(tab)
+  look(tab)
   tab.press("u")
   expect tab.is_disabled("Undo") and clock(tab) == "Foreseen Day 1, 22:00"
   tab.press("l")
@@ -200,8 +199,7 @@ test "a line that's undone on day 2 leaves no trace in the summer's end, or on i
   set_time_limit(10m)
   tab = open_game()
   draw_six_grooves(tab)
-  tab.click("Fast")
-  tab.click("Start the thaw")
+  start_fast(tab)
   wait(11s)
   tab.click("Pause")
   expect clock(tab) == "Day 2, 06:20" and effort(tab) == "46 m" and tab.is_disabled("Undo")
@@ -214,21 +212,6 @@ test "a line that's undone on day 2 leaves no trace in the summer's end, or on i
   expect tab.is_visible("Damp, but still here: 60%") and tab.texts(css(".field dd"))[1] == "74 m"
   expect tab.texts(css(".budget dd")) == ["296,170", "50,446", "245,724"]
   check_grooves(Picture(save_map_from(tab)[0].body), grooved_summer())
-}
-
-test "on a phone the button is a finger wide, and the toolbar keeps to two rows" {
-  set_time_limit(120s)
-  tab = open_game()
-  for width in [320, 360, 375, 390, 430] {
-    tab.resize(width, 740)
-    draw(tab, [(70.5, 50.5)])
-    button = tab.bounding_box("Undo")
-    expect button.width >= 40.0 and button.height >= 40.0 and effort(tab) == "79 m"
-    expect tab.bounding_box(css(".toolbar")).height < 100.0
-    expect not tab.overflows_horizontally(css("html"))
-    tab.tap("Undo")
-    expect effort(tab) == "80 m"
-  }
 }
 
 test "any other key breaks a run, so a slip can be undone though the keys before it are too old" {
