@@ -14,9 +14,18 @@ test "each glacier has its own ponds and its own address" {
   expect tab.is_visible("Glacier 2")
 }
 
+test "the last glacier is 9999" {
+  set_time_limit(120s)
+  tab = open_game("/?glacier=9999")
+  expect tab.is_visible("Glacier 9999") and tab.is_disabled("Next glacier")
+  tab.click("Previous glacier")
+  expect tab.address() == "/?glacier=9998"
+}
+
 test "an address that names no glacier opens the first" {
   set_time_limit(120s)
-  expect open_game("/?glacier={each("ice", "0", "9223372036854775807")}").is_visible("Glacier 1")
+  expect open_game("/?glacier={each("ice", "0", "10000", "9223372036854775807")}")
+    .is_visible("Glacier 1")
 }
 
 test "starting over asks first, and then leaves nothing of the old summer" {

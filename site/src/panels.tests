@@ -1,6 +1,6 @@
 import test_tabs { css, wait }
-import ./playing { draw, gullet, open_game, sapphire, start_fast }
-import ./rules/fixtures { at }
+import ./playing { draw, effort, gullet, middle, open_game, sapphire, start_fast }
+import ./rules/fixtures { at, six_grooves }
 import ./rules/landscape
 import ./rules/summer { Summer }
 import ./rules/weather
@@ -17,6 +17,17 @@ test "a groove to a shaft changes the forecast at once" {
   expect tab.texts(css(".shafts li small")) == ["Sapphire", "", ""]
   expect tab.texts(css(".camp li small"))
     == ["below Teacup", "below 3 ponds", "", "", "below Kettle"]
+}
+
+test "with five of the six grooves, only Cobalt is heading for the camp" {
+  set_time_limit(120s)
+  tab = open_game()
+  for (from, to) in six_grooves[..5] { draw(tab, [middle(from), middle(to)]) }
+  expect effort(tab) == "18 m"
+  expect tab.texts(css(".advice"))[0].starts_with("1 pond is heading for the camp.")
+  expect tab.texts(css(".camp li small")) == ["", "below Cobalt", "", "", ""]
+  expect tab.texts(css(".shafts li span"))[2] == "Abyss"
+  expect tab.texts(css(".shafts li small"))[2] == "Kettle"
 }
 
 test "two ponds overwhelm the Straw, and the water still adds up" {

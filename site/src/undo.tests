@@ -115,6 +115,17 @@ test "a click that was refused isn't a line" {
   expect effort(tab) == "80 m" and tab.is_disabled("Undo")
 }
 
+test "a click by a crew that's worn out isn't a line either" {
+  set_time_limit(120s)
+  tab = open_game()
+  draw(tab, [(0.5, 0.5), (79.5, 0.5)])
+  expect effort(tab) == "0 m"
+  draw(tab, [(70.5, 50.5)])
+  expect tab.is_visible("The crew needs a night’s rest first.")
+  tab.click("Undo")
+  expect effort(tab) == "80 m" and tab.is_disabled("Undo")
+}
+
 test "a run of drawing keys is one line, and Enter begins another" {
   set_time_limit(120s)
   tab = open_game()
@@ -231,6 +242,37 @@ test "any other key breaks a run, so a slip can be undone though the keys before
   ] {
     tab.press(key)
     expect (key, effort(tab)) == (key, "{left} m")
+  }
+}
+
+test "any other key begins a new line, but only a tool's has the cursor's square worked again" {
+  set_time_limit(120s)
+  tab = open_game()
+  point(tab, (70.5, 50.5))
+  for (key, left) in [
+    ("shift+right", 78), ("x", 78), ("shift+right", 77), ("1", 77), ("shift+right", 75),
+    ("u", 77), ("u", 78), ("u", 80),
+  ] {
+    tab.press_in(ice(), key)
+    expect (key, effort(tab)) == (key, "{left} m")
+  }
+}
+
+test "Enter in the middle of a drag begins a line, and the rest of the drag belongs to it" {
+  set_time_limit(120s)
+  tab = open_game()
+  point(tab, (60.5, 52.5))
+  tab.pointer_down()
+  point(tab, (64.5, 52.5))
+  expect effort(tab) == "75 m"
+  tab.press("enter")
+  expect effort(tab) == "74 m"
+  point(tab, (68.5, 52.5))
+  tab.pointer_up()
+  expect effort(tab) == "70 m"
+  for left in [75, 80] {
+    tab.press("u")
+    expect effort(tab) == "{left} m"
   }
 }
 
