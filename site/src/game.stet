@@ -26,7 +26,7 @@ var mode = Mode.paused
 pub var is_fast = false
 var is_map_saved = false
 
-// This goes up whenever the player changes the ice, or begins a new summer. The number of marks
+// This goes up whenever the player changes the ice, or begins a new summer. The work log's size
 // wouldn't do, since one line can be undone and another as long drawn in its place.
 pub var revision = 0
 
@@ -44,7 +44,7 @@ tested claim every index, shaft in @season.glacier.shafts {
 
 fn has_work_to_lose() -> Bool {
   if @season.is_over() { return not @is_map_saved }
-  @season.minute > 0 or not @season.marks.is_empty()
+  @season.minute > 0 or not @season.work_log.is_empty()
 }
 
 // A download may finish after its summer has been abandoned.

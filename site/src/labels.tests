@@ -3,7 +3,7 @@ import ./playing { check_apart, draw_six_grooves, open_game, slider, to_pixels, 
 
 with test_tabs
 
-test "every station has its name, and a coming flood is marked unlike one that has come" {
+test "every station has its name, and a coming flood looks unlike one that has come" {
   set_time_limit(120s)
   tab = open_game()
   draw_six_grooves(tab)

@@ -122,10 +122,10 @@ fn check_lakes(inks: [Inks], summer: Summer) {
 
 // A tool's ink is on each square that it worked, unless that's painted over, and nowhere else.
 fn check_works(ink: [Int], summer: Summer, tool: Tool, painted_over: [Spot] = []) {
-  marks = summer.marks.filter(mark => mark.tool == tool)
-  worked = marks.flat_map(mark => [mark.from, mark.to])
-  expect marks.size > 5
-  expect marks.filter(mark => ink[mark.to] == 0 and not painted_over.has(mark.to)) == []
+  entries = summer.work_log.filter(entry => entry.tool == tool)
+  worked = entries.flat_map(entry => [entry.from, entry.to])
+  expect entries.size > 5
+  expect entries.filter(entry => ink[entry.to] == 0 and not painted_over.has(entry.to)) == []
   expect spots_where(spot => ink[spot] > 0 and around(spot, near => not worked.has(near))) == []
 }
 

@@ -20,7 +20,7 @@ table verdict(score: Int) -> Str {
 
 pub view Report() {
   live standing = game.season.stations.count(station => not station.is_lost())
-  live scraped = game.season.marks.count(mark => mark.tool == :scrape)
+  live scraped = game.season.work_log.count(entry => entry.tool == :scrape)
 
   <header>
     <h2 tabindex="-1" autofocus>"{verdict(game.season.score())}: {game.season.score()}%"</h2>

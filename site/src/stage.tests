@@ -101,7 +101,7 @@ test "the picture has water in the ponds and along the rivers, and none on the d
   expect rivers.size > 15 and count_water(colors_at(tab, rivers)) >= rivers.size * 2 / 3
 
   // Asking for a color is slow, so this looks at every seventh dry square, in slanting rows.
-  worked = summer.marks.map(mark => mark.to) + courses.flat_map(course => course.path)
+  worked = summer.work_log.map(entry => entry.to) + courses.flat_map(course => course.path)
   dry = in_view.filter(
     spot => (spot + 3 * grid.row_of(spot)) % 7 == 0
       and around(

@@ -85,7 +85,7 @@ fn drainage(pen: Pen, summer: Summer, water: Ripples) {
   outline(pen, depths, 10.0)
   fill(pen, lake_ink)
   stroke(pen, river_ink, 0.06)
-  works.trace_marks(pen, summer.marks.filter(mark => mark.tool == :scrape))
+  works.trace_work(pen, summer.work_log.filter(entry => entry.tool == :scrape))
   stroke(pen, groove_ink, 1.4)
 
   // Water drifts every way in a lake, and those drifts aren't rivers.
@@ -97,7 +97,7 @@ fn drainage(pen: Pen, summer: Summer, water: Ripples) {
     stroke(pen, river_ink, width)
   }
 
-  works.trace_marks(pen, summer.marks.filter(mark => mark.tool == :snow))
+  works.trace_work(pen, summer.work_log.filter(entry => entry.tool == :snow))
   stroke(pen, bank_ink, 0.7)
 }
 

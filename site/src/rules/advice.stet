@@ -7,7 +7,7 @@ import ./weather
 
 // There's a warning for each station.
 pub fn advice(summer: Summer, survey: Survey, warnings: [Warning]) -> Text {
-  if summer.marks.is_empty() and summer.minute < weather.thawed_minutes {
+  if summer.work_log.is_empty() and summer.minute < weather.thawed_minutes {
     return "Keep the camp dry for seven days. Red dots show where the ponds will spill, so drag from each pond to a dark shaft to scrape it a safer way."
   }
 

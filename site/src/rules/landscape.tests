@@ -21,7 +21,7 @@ fn check_layout(number: Int) {
   }
 }
 
-test "a pond that's marked on the slope above its hollow still begins with water" {
+test "a pond that's placed on the slope above its hollow still begins with water" {
   Landscape { glacier, ponds, .. } = generate(each(976, 2590, 6150, 7748))
   expect ponds.filter(pond => glacier.cells[pond.spot].water == 0) == []
 }

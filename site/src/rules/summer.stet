@@ -9,15 +9,15 @@ import ./laws {
   are_neighbors, has_melted, has_thawed, is_confined_to, is_same_ice, is_unworked, is_water_still,
   is_within_capacity,
 }
-import ./undo { has_drawn_one_line, is_last_line, is_marked }
+import ./undo { has_drawn_one_line, is_last_line, is_logged }
 import ./weather
 
 // A line can be undone for this long after its first meter of work.
 const undo_minutes = 6 * 60
 
-// A meter of the crew's work, which is kept for the maps and for Undo. `depth` is the millimeters
-// that it scraped from the square `to`, or packed on it.
-pub data Mark { tool: Tool, from: Spot, to: Spot, depth: Int, minute: Int, begins_line: Bool }
+// The work log has one of these for each meter of the crew's work, for the maps and for Undo.
+// `depth` is the millimeters that it scraped from the square `to`, or packed on it.
+pub data WorkEntry { tool: Tool, from: Spot, to: Spot, depth: Int, minute: Int, begins_line: Bool }
 
 pub type Outcome = done | needless | occupied | exhausted | too_late
 
@@ -26,17 +26,17 @@ pub type Summer {
   pub readonly ponds: List<Pond>,
   pub readonly stations: List<Station>,
   pub readonly crew: Crew = Crew(),
-  pub readonly marks: List<Mark> = [],
+  pub readonly work_log: List<WorkEntry> = [],
   pub readonly minute: Int = 0,
   // Whether the next meter of work carries on the last one's line.
   pub readonly is_line_open: Bool = false,
 }
   claim 0 <= @minute <= weather.summer_minutes
   // The crew never does more than the 80 m that it began with, and 40 m for each night's rest.
-  claim @marks.size + @crew.effort <= 80 + 40 * (@minute / weather.minutes_per_day)
-  // Every mark belongs to a line, and none is on a shaft or under the camp.
-  claim if @marks.is_empty() { not @is_line_open } else { @marks[0].begins_line }
-  claim every mark in @marks { not @is_occupied(mark.to) }
+  claim @work_log.size + @crew.effort <= 80 + 40 * (@minute / weather.minutes_per_day)
+  // Every entry belongs to a line, and none is on a shaft or under the camp.
+  claim if @work_log.is_empty() { not @is_line_open } else { @work_log[0].begins_line }
+  claim every entry in @work_log { not @is_occupied(entry.to) }
   // The page can change a summer only through its methods, and these bind any that's added later.
   claim every method {
     is_same_ice(old @glacier, @glacier) and identical(@ponds, old @ponds)
@@ -47,10 +47,10 @@ pub type Summer {
   }
   // Only the player's orders scrape or pack the ice, or undo that. A passing minute does neither.
   claim every method except [work, work_along, undo] {
-    is_unworked(old @glacier, @glacier) and identical(@marks, old @marks)
+    is_unworked(old @glacier, @glacier) and identical(@work_log, old @work_log)
   }
-  // The marks account for all of the crew's work on the ice, which goes just when they do.
-  claim every method { is_marked(old self, self) }
+  // The log accounts for all of the crew's work on the ice, which goes just when its entry does.
+  claim every method { is_logged(old self, self) }
   // Only a passing minute moves water. The crew's work leaves it, the shafts and the camp alone.
   claim every method except [advance] {
     is_water_still(old @glacier, @glacier)
@@ -161,9 +161,9 @@ pub fn Summer.work(edit self, tool: Tool, spot: Spot, behind: Spot?) -> Outcome 
     is_worked_with(tool, old @glacier.cells[spot], @glacier.cells[spot])
       and @crew.effort == old @crew.effort - 1
       and @is_line_open
-      and @marks
-        == old @marks + [
-          Mark {
+      and @work_log
+        == old @work_log + [
+          WorkEntry {
             tool,
             from: behind else spot,
             to: spot,
@@ -188,7 +188,7 @@ pub fn Summer.work(edit self, tool: Tool, spot: Spot, behind: Spot?) -> Outcome 
   if @crew.effort == 0 { return :exhausted }
   bed = @glacier.cells[spot].bed
   if not @crew.work(edit @glacier, tool, spot, behind) { return :needless }
-  @marks.push(Mark {
+  @work_log.push(WorkEntry {
     tool,
     from: behind else spot,
     to: spot,
@@ -206,32 +206,32 @@ pub fn Summer.end_line(edit self) { @is_line_open = false }
 
 pub fn Summer.can_undo(self) -> Bool {
   claim result
-    == (not @is_over() and any first in 0..@marks.size {
-      is_last_line(@marks, first) and @minute - @marks[first].minute < 360
+    == (not @is_over() and any first in 0..@work_log.size {
+      is_last_line(@work_log, first) and @minute - @work_log[first].minute < 360
     })
 
-  first = @marks.last_where(mark => mark.begins_line) else return false
+  first = @work_log.last_where(entry => entry.begins_line) else return false
   not @is_over() and @minute - first.minute < undo_minutes
 }
 
 // Takes back the last line, if that can still be done.
 pub fn Summer.undo(edit self) {
   claim if old @can_undo() {
-    is_last_line(old @marks, @marks.size)
-      and @marks == (old @marks)[..@marks.size]
-      and @crew.effort == min(old @crew.effort + old @marks.size - @marks.size, 80)
+    is_last_line(old @work_log, @work_log.size)
+      and @work_log == (old @work_log)[..@work_log.size]
+      and @crew.effort == min(old @crew.effort + old @work_log.size - @work_log.size, 80)
       and not @is_line_open
   } else {
     identical(self, old self)
   }
 
   // The crew never gains more than the meters that it takes off the map, and never loses any.
-  claim 0 <= @crew.effort - old @crew.effort <= old @marks.size - @marks.size
+  claim 0 <= @crew.effort - old @crew.effort <= old @work_log.size - @work_log.size
 
   if not @can_undo() { return }
-  while @marks.pop() is some(mark) {
-    @crew.take_back(edit @glacier, mark.tool, mark.to, mark.depth)
-    if mark.begins_line { break }
+  while @work_log.pop() is some(entry) {
+    @crew.take_back(edit @glacier, entry.tool, entry.to, entry.depth)
+    if entry.begins_line { break }
   }
 
   @is_line_open = false

@@ -13,7 +13,7 @@ test "a groove steps over tents and shafts, and they cost nothing" {
     == [:done, :occupied, :occupied, :occupied, :done]
   expect summer.work(:snow, at(12, 10), none) == :occupied
   expect summer.crew.effort == 78
-  expect summer.marks.map(mark => (mark.from, mark.to))
+  expect summer.work_log.map(entry => (entry.from, entry.to))
     == [(at(5, 20), at(6, 20)), (at(10, 20), at(10, 20))]
 }
 

@@ -42,7 +42,7 @@ test "nothing is undone once the summer is over" {
   expect summer.can_undo()
   summer.advance()
   summer.undo()
-  expect not summer.can_undo() and summer.marks.size == 1
+  expect not summer.can_undo() and summer.work_log.size == 1
 }
 
 test "a line that's undone after the thaw leaves what the crew would have had without it" {
@@ -54,7 +54,7 @@ test "a line that's undone after the thaw leaves what the crew would have had wi
     run_to(edit summer, 1440)
     expect summer.crew.effort == after_thaw
     summer.undo()
-    expect summer.crew.effort == after_undo and summer.marks.size == spent
+    expect summer.crew.effort == after_undo and summer.work_log.size == spent
   }
 }
 
