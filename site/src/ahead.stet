@@ -11,12 +11,12 @@ import ./shapes/ripples { Ripples }
 // An outlook is good for one summer, until there's more work or the next 04:00.
 data Basis { revision: Int, day: Int }
 
-live basis = Basis { revision: game.revision, day: game.season.minute / weather.minutes_per_day }
+live basis = Basis { revision: game.revision, day: game.summer.minute / weather.minutes_per_day }
 
 var finished: (Basis, Outlook)? = none
 
 // This is none while it's being worked out.
-pub live current: Outlook? = if @finished is some((made_for, found)) and made_for == @basis {
+pub live outlook: Outlook? = if @finished is some((made_for, found)) and made_for == @basis {
   found
 } else {
   none
@@ -25,8 +25,8 @@ pub live current: Outlook? = if @finished is some((made_for, found)) and made_fo
 // The minute that the slider has been moved to, if it has since it was opened.
 var chosen: Int? = none
 
-live stop: Snapshot? = if game.is_looking and @current is some(found) {
-  minute = @chosen else found.opening_stop(game.season.minute)
+live stop: Snapshot? = if game.is_looking and @outlook is some(found) {
+  minute = @chosen else found.opening_stop(game.summer.minute)
   found.stops.first_where(stop => stop.summer.minute == minute)
 } else {
   none
@@ -34,25 +34,25 @@ live stop: Snapshot? = if game.is_looking and @current is some(found) {
 
 // The page shows these. They're the present's, unless `is_foreseen`.
 pub live is_foreseen = @stop is not none
-pub live season: Summer = @stop?.summer else game.season
-pub live latest: Survey = @stop?.survey else game.latest
-pub live water: Ripples = if @is_foreseen { foreseen_water() } else { game.water }
+pub live summer: Summer = @stop?.summer else game.summer
+pub live survey: Survey = @stop?.survey else game.survey
+pub live ripples: Ripples = if @is_foreseen { foreseen_ripples() } else { game.ripples }
 
 // There's one for each station, with what's still to come after the time on show.
 pub live warnings: List<Warning> =
-  @current?.warnings(@season.minute) else @season.stations.map(_ => Warning {})
+  @outlook?.warnings(@summer.minute) else @summer.stations.map(_ => Warning {})
 
 // Carries the picture's averages on from the present, a stop at a time.
-fn foreseen_water() -> Ripples {
-  var ripples = game.water, minute = game.season.minute
-  for later in @current?.stops else [] {
-    if minute < later.summer.minute <= @season.minute {
-      ripples.follow(later.summer.glacier, later.summer.minute - minute)
+fn foreseen_ripples() -> Ripples {
+  var carried_on = game.ripples, minute = game.summer.minute
+  for later in @outlook?.stops else [] {
+    if minute < later.summer.minute <= @summer.minute {
+      carried_on.follow(later.summer.glacier, later.summer.minute - minute)
       minute = later.summer.minute
     }
   }
 
-  ripples
+  carried_on
 }
 
 pub fn toggle_looking() {
@@ -65,13 +65,13 @@ pub fn toggle_looking() {
 pub fn choose_hour(hour: Int) { @chosen = hour * 60 }
 
 task renew {
-  run while not game.season.is_over()
+  run while not game.summer.is_over()
   restart on @basis
 
   // Each meter of a line restarts this, so it waits for the hand to rest.
   await sleep(150ms)
   made_for = @basis
-  var last = Snapshot { summer: game.season, survey: game.latest }
+  var last = Snapshot { summer: game.summer, survey: game.survey }
   end = outlook.horizon(last.summer.minute)
   var whole = outlook.foresee(last, last.summer.minute)
   while whole.end() < end {

@@ -96,7 +96,7 @@ view Page() {
       <Calendar/>
     </header>
     <div class="field">
-      if game.season.is_over() { <Report/> } else { <Field/> }
+      if game.summer.is_over() { <Report/> } else { <Field/> }
     </div>
     <Panels/>
     if @shows_help { <Help on.close={@shows_help = false}/> }
@@ -110,13 +110,13 @@ view Field() {
   <Toolbar/>
   <Stage key={game.number}/>
   <div class="bar" class.looking={game.is_looking}>
-    if game.is_looking and ahead.current is some(found) { <Slider end={found.end()}/> }
+    if game.is_looking and ahead.outlook is some(found) { <Slider end={found.end()}/> }
     <p class="advice" role="status"><Icon name={icons.radio}/>{message()}</p>
   </div>
 }
 
 fn message() -> Text {
-  if not game.is_looking { return advice(game.season, game.latest, ahead.warnings) }
+  if not game.is_looking { return advice(game.summer, game.survey, ahead.warnings) }
   if not ahead.is_foreseen { return "Working out the outlook…" }
   "Looking ahead. This hasn’t happened yet, but will if the crew does nothing more."
 }

@@ -6,11 +6,11 @@ import ./rules/summer
 import ./rules/weather { Sky, minutes_per_day }
 
 pub view Calendar() {
-  live today = weather.day_of(game.season.minute)
+  live today = weather.day_of(game.summer.minute)
 
   <p class="clock" class.foreseen={ahead.is_foreseen}>
     if ahead.is_foreseen { <small>"Foreseen "</small> }
-    {weather.date_and_time(ahead.season.minute)}
+    {weather.date_and_time(ahead.summer.minute)}
   </p>
   <div class="forecast">
     <small>"Each pond’s peak melt, in liters a minute"</small>
@@ -23,11 +23,11 @@ pub view Calendar() {
           data-tip="Day {day + 1}: {sky.label}"
         >
           <Icon name={symbol(sky)} aria-label={sky.label}/>
-          <b>{summer.pond_share(sky.melt, game.season.ponds.size)}</b>
+          <b>{summer.pond_share(sky.melt, game.summer.ponds.size)}</b>
           <progress
             aria-label="Day {day + 1}"
             max={minutes_per_day}
-            value={(game.season.minute - day * minutes_per_day).clamp(0, minutes_per_day)}
+            value={(game.summer.minute - day * minutes_per_day).clamp(0, minutes_per_day)}
           ></progress>
         </li>
       }

@@ -18,10 +18,10 @@ const glacier_count = 9999
 type Mode = paused | running | looking
 
 pub var number = number_in_address()
-pub var season = Summer(landscape.generate(@number))
-pub var water = Ripples(@season.glacier)
-pub var latest = Survey(@season)
-pub var diary = Journal()
+pub var summer = Summer(landscape.generate(@number))
+pub var ripples = Ripples(@summer.glacier)
+pub var survey = Survey(@summer)
+pub var journal = Journal()
 var mode = Mode.paused
 pub var is_fast = false
 var is_map_saved = false
@@ -34,21 +34,21 @@ pub live is_running = @mode == :running
 pub live is_looking = @mode == :looking
 
 // A gauge keeps to its shaft's capacity only if the surveys are taken on time.
-tested claim every index, shaft in @season.glacier.shafts {
-  reading = @latest.readings[index]
+tested claim every index, shaft in @summer.glacier.shafts {
+  reading = @survey.readings[index]
   reading.intake <= shaft.capacity
     and 0
       <= shaft.swallowed - reading.swallowed
-      <= shaft.capacity * (@season.minute % survey.interval)
+      <= shaft.capacity * (@summer.minute % survey.interval)
 }
 
 fn has_work_to_lose() -> Bool {
-  if @season.is_over() { return not @is_map_saved }
-  @season.minute > 0 or not @season.work_log.is_empty()
+  if @summer.is_over() { return not @is_map_saved }
+  @summer.minute > 0 or not @summer.work_log.is_empty()
 }
 
 // A download may finish after its summer has been abandoned.
-pub fn note_map_saved() { @is_map_saved = @season.is_over() }
+pub fn note_map_saved() { @is_map_saved = @summer.is_over() }
 
 task ask_before_leaving {
   run while has_work_to_lose()
@@ -57,7 +57,7 @@ task ask_before_leaving {
 }
 
 fn parting_question() -> Str {
-  if @season.is_over() { "Abandon this map without saving it?" } else { "Abandon this summer?" }
+  if @summer.is_over() { "Abandon this map without saving it?" } else { "Abandon this summer?" }
 }
 
 pub fn is_glacier(choice: Int) -> Bool { 1 <= choice <= glacier_count }
@@ -88,10 +88,10 @@ pub action travel(choice: Int) {
 fn begin(choice: Int) {
   @number = choice
   @revision += 1
-  @season = Summer(landscape.generate(choice))
-  @water = Ripples(@season.glacier)
-  @latest = Survey(@season)
-  @diary = Journal()
+  @summer = Summer(landscape.generate(choice))
+  @ripples = Ripples(@summer.glacier)
+  @survey = Survey(@summer)
+  @journal = Journal()
   @mode = :paused
   @is_fast = false
   @is_map_saved = false
@@ -107,7 +107,7 @@ pub fn pause() {
 }
 
 pub fn look_ahead() {
-  if not @season.is_over() { @mode = :looking }
+  if not @summer.is_over() { @mode = :looking }
 }
 
 pub fn stop_looking() {
@@ -120,8 +120,8 @@ pub fn begin_line(tool: Tool, spot: Spot) {
   claim if old @is_looking { Summer.work never called }
 
   if @is_looking { return }
-  @season.end_line()
-  outcome = @season.work(tool, spot, none)
+  @summer.end_line()
+  outcome = @summer.work(tool, spot, none)
   if outcome == :occupied {
     toasts.show("The crew can’t work on a shaft, or under the camp.")
   }
@@ -134,26 +134,26 @@ pub fn extend_line(tool: Tool, from: Spot, to: Spot) {
   claim if old @is_looking { Summer.work never called }
 
   if @is_looking { return }
-  if @season.work_along(tool, from, to).has(:done) { after_work() }
+  if @summer.work_along(tool, from, to).has(:done) { after_work() }
 }
 
-pub fn end_line() { @season.end_line() }
+pub fn end_line() { @summer.end_line() }
 
 pub fn undo_line() {
   claim if old @is_looking { Summer.undo never called }
 
   if @is_looking { return }
-  @season.undo()
+  @summer.undo()
   after_work()
 }
 
 fn after_work() {
   @revision += 1
-  @latest.courses = survey.forecast(@season)
+  @survey.courses = survey.pond_courses(@summer)
 }
 
 task run_clock {
-  run while @is_running and not @season.is_over()
+  run while @is_running and not @summer.is_over()
 
   var last_frame = await Window.next_frame()
   var due = 0.0
@@ -175,15 +175,15 @@ fn pass(minutes: Int) -> Int {
   claim never uses Summer.work
   claim never uses Summer.undo
 
-  before = camp_state()
+  before = plights()
   var passed = 0
-  while passed < minutes and not @season.is_over() and camp_state() == before {
+  while passed < minutes and not @summer.is_over() and plights() == before {
     pass_minute()
     passed += 1
   }
 
-  @water.follow(@season.glacier, passed)
-  if @season.is_over() { records.remember(@number, @season.score()) }
+  @ripples.follow(@summer.glacier, passed)
+  if @summer.is_over() { records.remember(@number, @summer.score()) }
   passed
 }
 
@@ -192,11 +192,16 @@ fn pass_minute() {
   claim Summer.advance.calls.size == 1
   claim after Summer.advance(_) returned _ { Journal.observe called }
 
-  @season.advance()
-  if @season.minute % survey.interval == 0 { @latest.repeat(@season) }
-  @diary.observe(@season, @latest)
+  @summer.advance()
+  if @summer.minute % survey.interval == 0 { @survey.repeat(@summer) }
+  @journal.observe(@summer, @survey)
 }
 
-fn camp_state() -> List<(Bool, Bool)> {
-  @season.stations.map(station => (station.is_flooding(), station.is_lost()))
+data Plight { is_flooding: Bool, is_lost: Bool }
+
+fn plights() -> List<Plight> {
+  @summer.stations.map(station => Plight {
+    is_flooding: station.is_flooding(),
+    is_lost: station.is_lost(),
+  })
 }

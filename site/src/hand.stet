@@ -80,7 +80,7 @@ pub fn let_go() {
 }
 
 pub fn undo() {
-  if not game.season.can_undo() { return }
+  if not game.summer.can_undo() { return }
   if game.is_looking { return game.stop_looking() }
   let_go()
   game.undo_line()
@@ -101,7 +101,7 @@ task let_go_on_blur {
 }
 
 // The keyboard starts from the first pond.
-fn keyed_spot() -> Spot { @cursor else game.season.ponds[0].spot }
+fn keyed_spot() -> Spot { @cursor else game.summer.ponds[0].spot }
 
 // Works on the cursor's square alone, as a click does.
 fn press_enter() {

@@ -14,18 +14,18 @@ pub view Labels(stage_width: Int) {
   live names = tags.place(@land, @width)
   live is_small = tags.is_small(stage_width)
 
-  for index, pond in ahead.season.ponds key index {
+  for index, pond in ahead.summer.ponds key index {
     <Label name={@names.ponds[index]}><span class="pond">{pond.name}</span></Label>
   }
-  for index, shaft in ahead.season.glacier.shafts key index {
-    reading = ahead.latest.readings[index]
+  for index, shaft in ahead.summer.glacier.shafts key index {
+    reading = ahead.survey.readings[index]
     <Label name={@names.shafts[index]}>
       <span class="tag shaft" class.alarm={reading.is_overwhelmed}>
         "{shaft.name} " <b>"{reading.intake}/{shaft.capacity}"</b>
       </span>
     </Label>
   }
-  for index, station in ahead.season.stations key index {
+  for index, station in ahead.summer.stations key index {
     is_warned = ahead.warnings[index].flood is not none
     <Label name={@names.stations[index]}>
       <span

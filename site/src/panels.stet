@@ -24,8 +24,8 @@ view Camp() {
   <section class="camp" class.foreseen={ahead.is_foreseen}>
     <h2>{title("Camp")} <small>{outlook_status()}</small></h2>
     <ul>
-      for index, station in ahead.season.stations key index {
-        threats = ahead.latest.feeders(:station(index), ahead.season)
+      for index, station in ahead.summer.stations key index {
+        threats = ahead.survey.feeders(:station(index), ahead.summer)
         <li class.alarm={station.is_flooding()} class.lost={station.is_lost()}>
           <span>{station.kind.label}</span>
           <small>{trouble(station, threats)}</small>
@@ -43,9 +43,9 @@ view Camp() {
 }
 
 fn outlook_status() -> Text {
-  if game.season.is_over() { return "" }
-  if ahead.is_foreseen { return weather.date_and_time(ahead.season.minute) }
-  end = ahead.current?.end() else return "working out the outlook…"
+  if game.summer.is_over() { return "" }
+  if ahead.is_foreseen { return weather.date_and_time(ahead.summer.minute) }
+  end = ahead.outlook?.end() else return "working out the outlook…"
   "outlook to {weather.date_and_time(end)}"
 }
 
@@ -70,11 +70,11 @@ view Shafts() {
   <section class="shafts" class.foreseen={ahead.is_foreseen}>
     <h2>{title("Shafts")} <small>"liters a minute"</small></h2>
     <ul>
-      for index, shaft in ahead.season.glacier.shafts key index {
-        reading = ahead.latest.readings[index]
+      for index, shaft in ahead.summer.glacier.shafts key index {
+        reading = ahead.survey.readings[index]
         <li class.alarm={reading.is_overwhelmed}>
           <span>{shaft.name}</span>
-          <small>{ahead.latest.feeders(:shaft(index), ahead.season).join(", ")}</small>
+          <small>{ahead.survey.feeders(:shaft(index), ahead.summer).join(", ")}</small>
           <b>"{reading.intake} of {shaft.capacity}"</b>
           <progress aria-label={shaft.name} max={shaft.capacity} value={reading.intake}></progress>
         </li>
@@ -87,9 +87,9 @@ view Budget() {
   <section class="budget" class.foreseen={ahead.is_foreseen}>
     <h2>{title("Water")} <small>"liters"</small></h2>
     <dl>
-      <div><dt>"melted"</dt><dd>{ahead.season.glacier.melted.with_commas()}</dd></div>
-      <div><dt>"= on the ice"</dt><dd>{ahead.season.glacier.stored().with_commas()}</dd></div>
-      <div><dt>"+ drained"</dt><dd>{ahead.season.glacier.drained().with_commas()}</dd></div>
+      <div><dt>"melted"</dt><dd>{ahead.summer.glacier.melted.with_commas()}</dd></div>
+      <div><dt>"= on the ice"</dt><dd>{ahead.summer.glacier.stored().with_commas()}</dd></div>
+      <div><dt>"+ drained"</dt><dd>{ahead.summer.glacier.drained().with_commas()}</dd></div>
     </dl>
   </section>
 }
@@ -98,7 +98,7 @@ view Notes() {
   <section class="notes">
     <h2>"Field notes"</h2>
     <ol tabindex="0" aria-label="Field notes">
-      for index, note in game.diary.notes.reversed() key index {
+      for index, note in game.journal.notes.reversed() key index {
         <li>
           <small>"{weather.date_and_time(note.minute)} "</small>
           <span>{note.news.sentence()}</span>

@@ -9,7 +9,7 @@ with test_tabs
 
 fn number(text: Str) -> Int { text.replace(",", "").to_int() else panic("not a number") }
 
-test "a groove to a shaft changes the forecast at once" {
+test "a groove to a shaft changes its pond's course at once" {
   set_time_limit(120s)
   tab = open_game()
   expect tab.texts(css(".shafts li small")) == ["", "", ""]

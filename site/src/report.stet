@@ -19,11 +19,11 @@ table verdict(score: Int) -> Str {
 }
 
 pub view Report() {
-  live standing = game.season.stations.count(station => not station.is_lost())
-  live scraped = game.season.work_log.count(entry => entry.tool == :scrape)
+  live standing = game.summer.stations.count(station => not station.is_lost())
+  live scraped = game.summer.work_log.count(entry => entry.tool == :scrape)
 
   <header>
-    <h2 tabindex="-1" autofocus>"{verdict(game.season.score())}: {game.season.score()}%"</h2>
+    <h2 tabindex="-1" autofocus>"{verdict(game.summer.score())}: {game.summer.score()}%"</h2>
     <button on.click={await save_map()}><Icon name={icons.download}/>"Save the map"</button>
     <button class="primary" on.click={game.travel(game.number)}>"Play again"</button>
   </header>
@@ -36,10 +36,10 @@ pub view Report() {
     on.mount={await paint_map(element)}
   ></canvas>
   <dl>
-    <div><dt>"still standing"</dt><dd>"{@standing} of {game.season.stations.size}"</dd></div>
+    <div><dt>"still standing"</dt><dd>"{@standing} of {game.summer.stations.size}"</dd></div>
     <div><dt>"scraped by you"</dt><dd>"{@scraped} m"</dd></div>
-    <div><dt>"of ice carved by water"</dt><dd>"{game.season.glacier.carved_area()} m²"</dd></div>
-    <div><dt>"deepest cut"</dt><dd>"{game.season.glacier.deepest_channel() / 10} cm"</dd></div>
+    <div><dt>"of ice carved by water"</dt><dd>"{game.summer.glacier.carved_area()} m²"</dd></div>
+    <div><dt>"deepest cut"</dt><dd>"{game.summer.glacier.deepest_channel() / 10} cm"</dd></div>
   </dl>
 }
 
@@ -63,7 +63,7 @@ fn paint_map(canvas: HTMLCanvasElement) {
 
 fn paint_on(canvas: HTMLCanvasElement) -> brush.Pen? {
   pen = try brush.pen_for(canvas)
-  chart.paint(pen, game.season, game.water, game.number, lettering.width_step(@map_width))
+  chart.paint(pen, game.summer, game.ripples, game.number, lettering.width_step(@map_width))
   pen
 }
 

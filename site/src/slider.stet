@@ -6,16 +6,16 @@ import ./rules/weather
 
 // `end` is the outlook's last minute.
 pub view Slider(end: Int) {
-  live time = weather.date_and_time(ahead.season.minute)
+  live time = weather.date_and_time(ahead.summer.minute)
 
   <div class="slider">
     <input
       type="range"
       aria-label="Hour to look at"
       aria-valuetext="{@time}, foreseen"
-      min={game.season.minute / 60 + 1}
+      min={game.summer.minute / 60 + 1}
       max={end / 60}
-      value={ahead.season.minute / 60}
+      value={ahead.summer.minute / 60}
       on.input={ahead.choose_hour(value)}
       on.mount={await borrow_focus(element)}
     />

@@ -32,7 +32,7 @@ fn follow_size(stage: HTMLElement) {
 pub view Stage() {
   live width = columns * @pixels_per_meter
   live height = rows * @pixels_per_meter
-  live time = weather.date_and_time(ahead.season.minute)
+  live time = weather.date_and_time(ahead.summer.minute)
 
   // A new size wipes a canvas, so it's the key that has the bare ice painted afresh. The other
   // canvas has to stay, since it may have the focus.
@@ -71,7 +71,7 @@ pub view Stage() {
 fn paint_ice(canvas: HTMLCanvasElement) {
   loop {
     pen = brush.pen_for(canvas) else return
-    ice.paint(pen, game.season.glacier)
+    ice.paint(pen, game.summer.glacier)
     _ = await canvas.next_contextrestored()
   }
 }
@@ -82,7 +82,7 @@ fn animate(canvas: HTMLCanvasElement) {
   canvas.on_contextrestored(_ => @resets += 1)
   loop {
     pen = brush.pen_for(canvas) else return
-    scene.paint(pen, ahead.season, ahead.water, ahead.latest.courses)
+    scene.paint(pen, ahead.summer, ahead.ripples, ahead.survey.courses)
     painted = @version
     await until @version != painted
     await next_draw()  // A new size has to reach the canvas first.
@@ -90,4 +90,4 @@ fn animate(canvas: HTMLCanvasElement) {
 }
 
 // The picture is painted again only when this changes, so a paused game costs nothing.
-live version = (ahead.season.minute, game.revision, @pixels_per_meter, @resets)
+live version = (ahead.summer.minute, game.revision, @pixels_per_meter, @resets)

@@ -56,7 +56,7 @@ test "every course that threatens the camp is dotted in red, from its pond's sho
   tab = open_game()
   wait(500ms)
   summer = Summer(landscape.generate(1))
-  courses = survey.forecast(summer)
+  courses = survey.pond_courses(summer)
   expect courses.all(course => course.mouth is :station(_))
   dotted = courses
     .flat_map(course => course.path)
@@ -83,8 +83,8 @@ test "the picture has water in the ponds and along the rivers, and none on the d
   for _ in 0..30 { summer.advance() }
   cells = summer.glacier.cells
 
-  // The forecast's dots and the landmarks are painted over the water.
-  courses = survey.forecast(summer)
+  // The courses' dots and the landmarks are painted over the water.
+  courses = survey.pond_courses(summer)
   dotted = courses.filter(course => course.mouth is :station(_)).flat_map(course => course.path)
   in_view = spots_where(spot => not dotted.has(spot) and not is_near_landmark(spot, summer))
 

@@ -15,15 +15,15 @@ pub view Toolbar() {
         <Icon name={icons.snowflake}/>"Pack snow"
       </button>
     </div>
-    <button disabled={not game.season.can_undo()} on.click={hand.undo()}>
+    <button disabled={not game.summer.can_undo()} on.click={hand.undo()}>
       <Icon name={icons.undo_2}/>"Undo"
     </button>
     <div class="effort">
-      <span><strong>"{game.season.crew.effort} m"</strong>" of work left"</span>
+      <span><strong>"{game.summer.crew.effort} m"</strong>" of work left"</span>
       <progress
         aria-label="Work left"
         max={crew.most_effort}
-        value={game.season.crew.effort}
+        value={game.summer.crew.effort}
       ></progress>
     </div>
     <button aria-pressed={game.is_fast} on.click={game.toggle_speed()}>
@@ -37,7 +37,7 @@ pub view Toolbar() {
         <Icon name={icons.pause}/>"Pause"
       } else {
         <Icon name={icons.play}/>
-        if game.season.minute == 0 { "Start the thaw" } else { "Resume" }
+        if game.summer.minute == 0 { "Start the thaw" } else { "Resume" }
       }
     </button>
   </div>

@@ -29,7 +29,7 @@ const river_widths: List<(Int, F64)> = [
 ]
 
 // The names are larger on a map that's shown only a few hundred pixels wide.
-pub fn paint(pen: Pen, summer: Summer, water: Ripples, number: Int, shown_width: Int) {
+pub fn paint(pen: Pen, summer: Summer, ripples: Ripples, number: Int, shown_width: Int) {
   // The tests can see lettering in the picture but not read it, so these say what it spells.
   claim every shaft in summer.glacier.shafts {
     any label(_, text, name, _) returned _ { text == caption(shaft) and name.spot == shaft.spot }
@@ -49,7 +49,7 @@ pub fn paint(pen: Pen, summer: Summer, water: Ripples, number: Int, shown_width:
   frame(pen)
   ice.contour_lines(pen, summer.glacier, "rgb(165 125 70 / 0.3)")
   spring_shores(pen, landscape.generate(number).glacier)
-  drainage(pen, summer, water)
+  drainage(pen, summer, ripples)
   places(pen, summer, shown_width)
   pen.restore()
 
@@ -79,9 +79,9 @@ fn spring_shores(pen: Pen, spring: Glacier) {
   pen.restore()
 }
 
-fn drainage(pen: Pen, summer: Summer, water: Ripples) {
+fn drainage(pen: Pen, summer: Summer, ripples: Ripples) {
   cells = summer.glacier.cells
-  depths = water.depths(summer.glacier)
+  depths = ripples.depths(summer.glacier)
   outline(pen, depths, 10.0)
   fill(pen, lake_ink)
   stroke(pen, river_ink, 0.06)
@@ -89,7 +89,7 @@ fn drainage(pen: Pen, summer: Summer, water: Ripples) {
   stroke(pen, groove_ink, 1.4)
 
   // Water drifts every way in a lake, and those drifts aren't rivers.
-  rivers = streams.reaches(summer.glacier, water, river_widths[0].0).filter(
+  rivers = streams.reaches(summer.glacier, ripples, river_widths[0].0).filter(
     reach => depths[reach.spot] < 10.0 or cells[reach.spot].surface() < cells[reach.spot].ice
   )
   for (liters, width) in river_widths {

@@ -28,7 +28,12 @@ pub fn paint_banks(pen: Pen, summer: Summer) {
   cells = summer.glacier.cells
   standing = summer.work_log
     .filter(entry => entry.tool == :snow and cells[entry.to].is_bank())
-    .map(entry => if cells[entry.from].is_bank() { entry } else { WorkEntry { ..entry, from: entry.to } })
+    .map(entry => if cells[entry.from].is_bank() {
+      entry
+    } else {
+      WorkEntry { ..entry, from: entry.to }
+    })
+
   for (offset, color, width) in [
     (0.2, "rgb(40 85 135 / 0.45)", 1.3),
     (0.0, "#dfeaf6", 1.2),

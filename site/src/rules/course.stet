@@ -1,4 +1,4 @@
-// Forecasts where water will end up, if it keeps coming and the ice stays as it is.
+// Estimates where water will end up, if it keeps coming and the ice stays as it is.
 import ./camp { Station }
 import ./glacier { Glacier }
 import ./grid { Spot }

@@ -3,11 +3,11 @@ import ./landscape
 import ./grid
 
 fn story(take summer: Summer, days: Int) -> List<Text> {
-  var latest = Survey(summer), journal = Journal()
+  var survey = Survey(summer), journal = Journal()
   for minute in 1..days * weather.minutes_per_day {
     summer.advance()
-    if minute % survey.interval == 0 { latest.repeat(summer) }
-    journal.observe(summer, latest)
+    if minute % interval == 0 { survey.repeat(summer) }
+    journal.observe(summer, survey)
   }
 
   journal.notes.map(note => note.news.sentence())
@@ -63,12 +63,12 @@ fn is_in_open_water(spot: grid.Spot, summer: Summer) -> Bool {
 test "on any glacier, rivers that capture each other have come to the fork as rivers" {
   set_time_limit(5m)
   var summer = Summer(landscape.generate(each(1..=10)))
-  var latest = Survey(summer), journal = Journal()
+  var survey = Survey(summer), journal = Journal()
   while not summer.is_over() {
-    for _ in 0..survey.interval { summer.advance() }
+    for _ in 0..interval { summer.advance() }
     known = journal.notes.size
-    latest.repeat(summer)
-    journal.observe(summer, latest)
+    survey.repeat(summer)
+    journal.observe(summer, survey)
     for note in journal.notes[known..] {
       :captured(pond, by) = note.news else continue
       ways = way_to_meeting(pond, by, summer) + way_to_meeting(by, pond, summer)
@@ -82,13 +82,13 @@ test "on any glacier, rivers that capture each other have come to the fork as ri
 test "on any glacier, each station's notes are at the minutes that its harm calls for" {
   set_time_limit(5m)
   var summer = Summer(landscape.generate(each(1, 2, 3, 12)))
-  var latest = Survey(summer), journal = Journal()
+  var survey = Survey(summer), journal = Journal()
   var expected = List<Note>(), dry_minutes = summer.stations.map(_ => 60), noted = Set<(Int, Int)>()
   while not summer.is_over() {
     (before, is_thawed) = (copy summer.stations, summer.minute % 1440 < 21 * 60)
     summer.advance()
-    if summer.minute % survey.interval == 0 { latest.repeat(summer) }
-    journal.observe(summer, latest)
+    if summer.minute % interval == 0 { survey.repeat(summer) }
+    journal.observe(summer, survey)
     for index, station in summer.stations {
       if before[index].is_lost() { continue }
       if is_thawed { dry_minutes[index] += 1 }

@@ -100,9 +100,9 @@ test "a flood on the hour opens that stop, and one a minute later opens the next
 
 // Holds an outlook, made in two parts, against the summer as it's then played.
 fn check_comes_true(take start: Summer) {
-  var summer = start, gauges = Survey(summer)
+  var summer = start, survey = Survey(summer)
   middle = summer.minute.ceil_div(60) * 60 + 60
-  var outlook = foresee(Snapshot { summer, survey: gauges }, middle)
+  var outlook = foresee(Snapshot { summer, survey }, middle)
   last = outlook.stops.last() else panic("an hour has passed")
   outlook.extend(foresee(last, horizon(summer.minute)))
 
@@ -110,9 +110,9 @@ fn check_comes_true(take start: Summer) {
   while summer.minute < outlook.end() {
     before = copy summer.stations
     summer.advance()
-    if summer.minute % 30 == 0 { gauges.repeat(summer) }
+    if summer.minute % 30 == 0 { survey.repeat(summer) }
     if summer.minute % 60 == 0 {
-      expect outlook.stops[stops] == Snapshot { summer, survey: gauges }
+      expect outlook.stops[stops] == Snapshot { summer, survey }
       stops += 1
     }
 

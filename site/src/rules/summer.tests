@@ -91,7 +91,7 @@ test "a summer melts just what was forecast, and then takes no more work" {
 }
 
 // Where two ways down are nearly as steep, the stream's own depth can tip it the other way.
-test "nine in ten of the first forecasts are where the water really goes" {
+test "nine in ten of the ponds' first courses are where the water really goes" {
   set_time_limit(120s)
   var right = 0
   for number in 1..=10 {

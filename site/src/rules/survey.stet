@@ -13,10 +13,10 @@ pub data Reading { swallowed: Int = 0, intake: Int = 0, is_overwhelmed: Bool = f
 pub data Survey { courses: List<Course>, readings: List<Reading> }
 
 pub fn Survey.new(summer: Summer) -> Survey {
-  Survey { courses: forecast(summer), readings: summer.glacier.shafts.map(_ => Reading {}) }
+  Survey { courses: pond_courses(summer), readings: summer.glacier.shafts.map(_ => Reading {}) }
 }
 
-pub fn forecast(summer: Summer) -> List<Course> {
+pub fn pond_courses(summer: Summer) -> List<Course> {
   summer.ponds.map(pond => summer.course_from(pond.spot))
 }
 
@@ -27,7 +27,7 @@ pub fn Survey.repeat(edit self, summer: Summer) {
     is_gauged(shaft, (old @readings)[index], @readings[index])
   }
 
-  @courses = forecast(summer)
+  @courses = pond_courses(summer)
   for index, shaft in summer.glacier.shafts {
     liters = shaft.swallowed - @readings[index].swallowed
     @readings[index] = Reading {

@@ -12,8 +12,8 @@ pub fn Reach.point_at(self, part: F64) -> Point {
 
 // The reaches that have carried at least `least` liters. Each follows the water's surface down, so
 // it ends where the next one starts.
-pub fn reaches(glacier: Glacier, water: Ripples, least: Int) -> List<Reach> {
-  surface = water.surface(glacier)
+pub fn reaches(glacier: Glacier, ripples: Ripples, least: Int) -> List<Reach> {
+  surface = ripples.surface(glacier)
   var found = List<Reach>()
   for spot, cell in glacier.cells {
     if cell.carried < least or is_shaft(glacier, spot) { continue }
