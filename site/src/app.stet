@@ -1,13 +1,13 @@
 import icons { Icon }
 import widgets/dialog
-import widgets/shortcuts
 import widgets/toasts
 import widgets/tooltips
 import ./ahead
 import ./calendar { Calendar }
 import ./game
 import ./hand
-import ./help { Help, Shortcut }
+import ./help { Help }
+import ./keys { Shortcut }
 import ./paint/chart
 import ./panels { Panels }
 import ./records
@@ -73,21 +73,8 @@ fn run(shortcut: Shortcut) {
   }
 }
 
-// Shift may still be held from drawing, so it counts only in "?" and with Ctrl or Cmd.
-fn without_shift(event: KeyEvent) -> KeyEvent {
-  if not event.shift or event.key == "?" or event.ctrl or event.meta { return event }
-  KeyEvent { ..event, key: event.code.strip_prefix("Digit") else event.key, shift: false }
-}
-
 view Page() {
-  var listener = shortcuts.Listener()
-
-  fn press(event: KeyEvent) {
-    shortcut = @listener.press(without_shift(event), help.commands) else return
-    if not (shortcut is :look | :undo and event.repeat) { run(shortcut) }
-  }
-
-  <main class="dark" on.keydown={press(event)}>
+  <main class="dark" on.keydown={if keys.shortcut_for(event) is some(shortcut) { run(shortcut) }}>
     <header>
       <h1>"Rivers on the Ice"</h1>
       <button class="icon" aria-label="How to play" data-tip="How to play" on.click={run(:help)}>

@@ -1,20 +1,7 @@
-// How to play, and the keys.
+// How to play.
 import widgets/dialog
-import widgets/shortcuts { Command }
-
-pub type Shortcut = scrape | snow | undo | pause | speed | look | present | help
-
-pub const commands: List<Command<Shortcut>> = [
-  Command { id: :scrape, label: "Scrape", keys: "1" },
-  Command { id: :snow, label: "Pack snow", keys: "2" },
-  Command { id: :undo, label: "Undo", keys: "u" },
-  Command { id: :undo, label: "Undo", keys: "mod+z" },
-  Command { id: :pause, label: "Pause or resume", keys: "p" },
-  Command { id: :speed, label: "Change speed", keys: "f" },
-  Command { id: :look, label: "Look ahead", keys: "l" },
-  Command { id: :present, label: "Back to the present", keys: "escape" },
-  Command { id: :help, label: "How to play", keys: "?" },
-]
+import widgets/shortcuts
+import ./keys
 
 pub view Help(on.close) {
   <dialog.Dialog aria-label="How to play" on.close={on.close()}>
@@ -42,7 +29,7 @@ pub view Help(on.close) {
     <p>
       "You can work while the game is paused. On the ice, the arrow keys move the cursor, and Shift makes them draw. Home, Page Up, End and Page Down go diagonally, and Enter works on one square."
     </p>
-    <shortcuts.Sheet commands={commands}/>
+    <shortcuts.Sheet commands={keys.commands}/>
     <footer><button class="primary" on.click={on.close()}>"Back to the ice"</button></footer>
   </dialog.Dialog>
 }

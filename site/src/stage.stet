@@ -3,6 +3,7 @@ import browser
 import ./ahead
 import ./game
 import ./hand
+import ./keys
 import ./labels { Labels }
 import ./paint/brush
 import ./paint/ice
@@ -56,7 +57,7 @@ pub view Stage() {
       on.pointercancel={hand.leave(event)}
       on.pointerleave={hand.leave(event)}
       on.blur={hand.let_go()}
-      on.keydown={hand.press_key(event)}
+      on.keydown={keys.press_on_ice(event)}
       on.mount={await animate(element)}
     ></canvas>
     if ahead.is_foreseen { <div class="frame"><b>"Foreseen"</b></div> }

@@ -28,7 +28,7 @@ pub type Summer {
   pub readonly crew: Crew = Crew(),
   pub readonly work_log: List<WorkEntry> = [],
   pub readonly minute: Int = 0,
-  // Whether the next meter of work carries on the last one's line.
+  // Whether the next meter of work carries on the last one's line, and so is undone with it.
   pub readonly is_line_open: Bool = false,
 }
   claim 0 <= @minute <= weather.summer_minutes
