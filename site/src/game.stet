@@ -9,9 +9,9 @@ import ./rules/journal { Journal }
 import ./rules/landscape
 import ./rules/summer { Summer }
 import ./rules/survey { Survey }
+import ./rules/weather
 import ./shapes/ripples { Ripples }
 
-const minutes_per_second = 36.0
 const glacier_count = 9999
 
 // The clock stands still while the player looks ahead.
@@ -163,7 +163,7 @@ task run_clock {
     // A hidden tab gets no frames, so a long gap counts as a short one.
     seconds = min(now - last_frame, 250.0) / 1000.0
     last_frame = now
-    due += seconds * minutes_per_second * (if @is_fast { 4.0 } else { 1.0 })
+    due += seconds * weather.minutes_per_second * (if @is_fast { 4.0 } else { 1.0 })
     minutes = due.floor().to_int_clamped()
     if minutes > 0 { due -= F64(pass(minutes)) }
   }

@@ -2,8 +2,9 @@
 import browser
 import icons { Icon }
 import widgets/toasts
+import ./easel { keep_painted }
 import ./game
-import ./paint/brush
+import ./paint/brush { Pen }
 import ./paint/chart
 import ./shapes/lettering
 
@@ -43,28 +44,18 @@ pub view Report() {
   </dl>
 }
 
+// The size of the map's names goes by its width, so it's painted again if the phone is turned.
 var map_width = 0
-var resets = 0
-
-// The map is painted again if the phone is turned, since the size of its names goes by its width,
-// and if the browser resets its graphics, which wipes it and its pen.
-live version = (lettering.width_step(@map_width), @resets)
+live width_step = lettering.width_step(@map_width)
 
 fn paint_map(canvas: HTMLCanvasElement) {
   @map_width = canvas.client_width
   ResizeObserver(_ => @map_width = canvas.client_width).observe(canvas)
-  canvas.on_contextrestored(_ => @resets += 1)
-  loop {
-    painted = @version
-    _ = paint_on(canvas)
-    await until @version != painted
-  }
+  await keep_painted(canvas, () => @width_step, paint_with)
 }
 
-fn paint_on(canvas: HTMLCanvasElement) -> brush.Pen? {
-  pen = try brush.pen_for(canvas)
-  chart.paint(pen, game.summer, game.ripples, game.number, lettering.width_step(@map_width))
-  pen
+fn paint_with(pen: Pen) {
+  chart.paint(pen, game.summer, game.ripples, game.number, @width_step)
 }
 
 fn save_map() {
@@ -83,6 +74,8 @@ fn map_picture() -> Blob? {
   canvas.width = picture_width
   canvas.height = picture_height
   _ = canvas.get_context("2d", will_read_frequently: true)
-  if not chart.is_painted(try paint_on(canvas)) { return none }
+  pen = try brush.pen_for(canvas)
+  paint_with(pen)
+  if not chart.is_painted(pen) { return none }
   await canvas.blob("image/png")
 }

@@ -1,11 +1,11 @@
 // The view of the ice.
 import browser
 import ./ahead
+import ./easel { keep_painted }
 import ./game
 import ./hand
 import ./keys
 import ./labels { Labels }
-import ./paint/brush
 import ./paint/ice
 import ./paint/scene
 import ./pin { Pin }
@@ -17,17 +17,12 @@ import ./strip { Strip }
 var pixels_per_meter = 10
 var stage_width = 840
 
-// A browser that resets its graphics gives each canvas back blank.
-var resets = 0
-
 fn follow_size(stage: HTMLElement) {
   ResizeObserver(_ => {
     @stage_width = stage.client_width
     pixels = F64(stage.client_width) * window.device_pixel_ratio
     @pixels_per_meter = (pixels / F64(columns)).ceil().to_int_clamped(6, 24)
   }).observe(stage)
-
-  strip.follow_zoom(stage)
 }
 
 pub view Stage() {
@@ -37,7 +32,13 @@ pub view Stage() {
 
   // A new size wipes a canvas, so it's the key that has the bare ice painted afresh. The other
   // canvas has to stay, since it may have the focus.
-  <div class="stage" on.mount={follow_size(element)}>
+  <div
+    class="stage"
+    on.mount={
+      follow_size(element)
+      strip.follow_zoom(element)
+    }
+  >
     <canvas
       key={@width}
       width={@width}
@@ -58,7 +59,7 @@ pub view Stage() {
       on.pointerleave={hand.leave(event)}
       on.blur={hand.let_go()}
       on.keydown={keys.press_on_ice(event)}
-      on.mount={await animate(element)}
+      on.mount={await paint_scene(element)}
     ></canvas>
     if ahead.is_foreseen { <div class="frame"><b>"Foreseen"</b></div> }
     <Labels stage_width={@stage_width}/>
@@ -70,25 +71,18 @@ pub view Stage() {
 }
 
 fn paint_ice(canvas: HTMLCanvasElement) {
-  loop {
-    pen = brush.pen_for(canvas) else return
-    ice.paint(pen, game.summer.glacier)
-    _ = await canvas.next_contextrestored()
-  }
+  await keep_painted(canvas, () => game.number, pen => ice.paint(pen, game.summer.glacier))
 }
 
-fn animate(canvas: HTMLCanvasElement) {
+// The scene is painted again only when this changes, so a paused game costs nothing.
+live scene_version = (ahead.summer.minute, game.revision, @pixels_per_meter)
+
+fn paint_scene(canvas: HTMLCanvasElement) {
   // If the last canvas went in the middle of a drag, it never heard the pointer being let go.
   hand.let_go()
-  canvas.on_contextrestored(_ => @resets += 1)
-  loop {
-    pen = brush.pen_for(canvas) else return
-    scene.paint(pen, ahead.summer, ahead.ripples, ahead.survey.courses)
-    painted = @version
-    await until @version != painted
-    await next_draw()  // A new size has to reach the canvas first.
-  }
+  await keep_painted(
+    canvas,
+    () => @scene_version,
+    pen => scene.paint(pen, ahead.summer, ahead.ripples, ahead.survey.courses),
+  )
 }
-
-// The picture is painted again only when this changes, so a paused game costs nothing.
-live version = (ahead.summer.minute, game.revision, @pixels_per_meter, @resets)

@@ -1,4 +1,5 @@
-// The bare ice, which is painted once for each glacier.
+// The bare ice, as it was when the summer began. It has a canvas of its own, since it never
+// changes.
 import browser
 import random
 import ../rules/glacier { Glacier }

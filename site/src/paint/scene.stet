@@ -14,8 +14,9 @@ import ./water
 import ./works
 
 pub fn paint(pen: Pen, summer: Summer, ripples: Ripples, courses: [Course]) {
-  // Nothing moves in the frost.
-  seconds = if weather.is_frozen(summer.minute) { 0.0 } else { F64(summer.minute) / 36.0 }
+  // The glints and the whirlpools go by the game's clock, and stand still in the frost.
+  minute = if weather.is_frozen(summer.minute) { 0 } else { summer.minute }
+  seconds = F64(minute) / weather.minutes_per_second
   pen.clear_rect(0, 0, columns, rows)
   works.paint_grooves(pen, summer)
   water.paint(pen, summer.glacier, ripples, seconds)

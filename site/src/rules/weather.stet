@@ -2,6 +2,9 @@
 
 pub const minutes_per_day = 24 * 60
 
+// The clock runs this many of the game's minutes in a real second, unless it's on Fast.
+pub const minutes_per_second = 36.0
+
 // A day is counted from the thaw, at 04:00. The frost returns at 01:00.
 const thaw_hour = 4
 pub const thawed_minutes = 21 * 60
