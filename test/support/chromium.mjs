@@ -1,7 +1,8 @@
 // Opens the built page in Chromium, for what Stet's page tests can't do to a browser.
 import { spawn } from "node:child_process";
 import { once } from "node:events";
-import { mkdtempSync, readFileSync, rmSync } from "node:fs";
+import { mkdtempSync, readFileSync } from "node:fs";
+import { rm } from "node:fs/promises";
 import { createServer } from "node:http";
 import { tmpdir } from "node:os";
 import { join } from "node:path";
@@ -91,6 +92,8 @@ export async function withPage({ flags = [], width, height, isPhone = false, set
   } finally {
     browser.kill();
     await exit;
-    rmSync(profile, { recursive: true, force: true, maxRetries: 20 });
+
+    // Chromium's helpers may write a last file after it has gone, which rmSync's retries miss.
+    await rm(profile, { recursive: true, force: true, maxRetries: 20 });
   }
 }
