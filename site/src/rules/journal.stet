@@ -1,7 +1,6 @@
 // The field notes, which tell the story of a summer.
 import ./camp { Kind }
-import ./course { Course }
-import ./grid { Spot }
+import ./rivers { is_captured, is_river }
 import ./summer { Summer }
 import ./survey { Survey, interval }
 import ./weather
@@ -24,12 +23,6 @@ pub fn News.sentence(self) -> Text {
     :lost(station) => "The {station.label.lower_ascii()} has been washed away."
   }
 }
-
-// Bad news of these kinds is worth repeating, once a day.
-fn News.can_recur(self) -> Bool { self is :overwhelmed(_) | :flooded(_) }
-
-// A square counts as part of a river once it has carried this many liters.
-const river_liters = 400
 
 pub type Journal { pub readonly notes: List<Note> = [] }
 
@@ -64,6 +57,41 @@ fn Journal.add(edit self, news: News, minute: Int) {
   if not is_known { @notes.push(Note { minute, news }) }
 }
 
+// Bad news of these kinds is worth repeating, once a day.
+fn News.can_recur(self) -> Bool { self is :overwhelmed(_) | :flooded(_) }
+
+// Two rivers only meet once, even if the smaller one later outgrows the other.
+fn is_same_story(a: News, b: News) -> Bool {
+  a == b or (a is :captured(pond, by) and b == :captured(by, pond))
+}
+
+fn river_news(summer: Summer, survey: Survey) -> List<News> {
+  var found = List<News>()
+  for index, course in survey.courses {
+    if not is_river(course, summer.glacier) { continue }
+    pond = summer.ponds[index].name
+    found.push(:spilled(pond))
+    for other, rival in survey.courses {
+      if is_river(rival, summer.glacier) and is_captured(course, rival, summer.glacier) {
+        found.push(:captured(pond, summer.ponds[other].name))
+      }
+    }
+  }
+
+  found
+}
+
+fn shaft_news(summer: Summer, survey: Survey) -> List<News> {
+  var found = List<News>()
+  for index, reading in survey.readings {
+    if reading.is_overwhelmed { found.push(:overwhelmed(summer.glacier.shafts[index].name)) }
+  }
+
+  found
+}
+
+// The rest are the words of `Journal.observe`'s claims.
+
 // Whether each station that's marked as flooding has a note from today, and each that's lost has
 // one.
 spec fn is_up_to_date(notes: [Note], summer: Summer) -> Bool {
@@ -93,75 +121,4 @@ spec fn has_flood_note(notes: [Note], kind: Kind, minute: Int) -> Bool {
 
 spec fn has_loss_note(notes: [Note], kind: Kind) -> Bool {
   notes.any(note => note.news == :lost(kind))
-}
-
-// Two rivers only meet once, even if the smaller one later outgrows the other.
-fn is_same_story(a: News, b: News) -> Bool {
-  a == b or (a is :captured(pond, by) and b == :captured(by, pond))
-}
-
-fn river_news(summer: Summer, survey: Survey) -> List<News> {
-  var found = List<News>()
-  for index, course in survey.courses {
-    if not is_river(course, summer) { continue }
-    pond = summer.ponds[index].name
-    found.push(:spilled(pond))
-    for other, rival in survey.courses {
-      if is_river(rival, summer) and is_tributary(course, rival, summer) {
-        found.push(:captured(pond, summer.ponds[other].name))
-      }
-    }
-  }
-
-  found
-}
-
-// Whether water has really run over the highest ice on a course.
-fn is_river(course: Course, summer: Summer) -> Bool {
-  brim = course.path.max_by(spot => summer.glacier.cells[spot].ice) else return false
-  summer.glacier.cells[brim].carried >= river_liters
-}
-
-// Whether `course` joins `rival` short of their mouth, having brought less water to the fork.
-fn is_tributary(course: Course, rival: Course, summer: Summer) -> Bool {
-  fork = course.path.find_where(spot => rival.path.has(spot)) else return false
-  rival_fork = rival.path.find(course.path[fork]) else return false
-  if fork == 0 or fork + 3 >= course.path.size { return false }
-
-  // Courses also meet in a lake, or at its outlet, but that's no capture.
-  meeting = summer.glacier.cells[course.path[fork]]
-  if meeting.surface() > meeting.ice { return false }
-  if crosses_lake(course.path[..=fork], summer) or crosses_lake(rival.path[..=rival_fork], summer) {
-    return false
-  }
-
-  brought = summer.glacier.cells[course.path[fork - 1]].carried
-  river_liters <= brought < summer.glacier.cells[rival.path[max(rival_fork - 1, 0)]].carried
-}
-
-// A path's own pond doesn't count, and ends at the highest ice.
-fn crosses_lake(path: [Spot], summer: Summer) -> Bool {
-  var brim = 0
-  for index, spot in path {
-    if summer.glacier.cells[spot].ice > summer.glacier.cells[path[brim]].ice { brim = index }
-  }
-
-  path[brim..].any(spot => is_in_lake(spot, summer))
-}
-
-// A lake is this many millimeters deep over at least three meters by three.
-const lake_depth = 10
-
-fn is_in_lake(spot: Spot, summer: Summer) -> Bool {
-  grid.patch(spot)
-    .any(middle => grid.patch(middle).all(near => summer.glacier.cells[near].water >= lake_depth))
-}
-
-fn shaft_news(summer: Summer, survey: Survey) -> List<News> {
-  var found = List<News>()
-  for index, reading in survey.readings {
-    if reading.is_overwhelmed { found.push(:overwhelmed(summer.glacier.shafts[index].name)) }
-  }
-
-  found
 }
