@@ -25,18 +25,3 @@ li {
 .hot { color: var(--alarm); }
 li[aria-current="true"] { box-shadow: inset 0 0 0 1px var(--snow); }
 progress { grid-column: 1 / -1; height: 3px; --bar: currentColor; }
-
-@media (max-width: 560px) {
-  .forecast { flex-direction: column-reverse; width: 100%; }
-  small { max-width: none; }
-  ol { width: 100%; }
-  li { flex: 1; width: auto; padding-inline: 3px; }
-}
-
-@media (560px < width <= 1000px) and (height <= 500px) {
-  .clock { flex: none; order: 1; }
-  .forecast { flex: 1 0 17rem; flex-flow: column-reverse; max-width: 23rem; margin-left: auto; }
-  small { max-width: none; }
-  ol { width: 100%; }
-  li { flex: 1; width: auto; padding-inline: 2px; }
-}

@@ -46,13 +46,3 @@ canvas {
   color: var(--night);
   font-size: max(10px, 2cqw);
 }
-
-/* A finger on the ice draws, and can't scroll. With nothing beside the ice, it's kept short enough
-   that however the page is scrolled, there's a strip of over 44 pixels above or below it. */
-@media (max-width: 900px) {
-  .stage { justify-self: center; width: min(100%, (100svh - 96px) * 1.5); }
-}
-
-@media (560px < width <= 1000px) and (height <= 500px) {
-  .stage { grid-area: 1 / 1 / 3; width: 100%; }
-}

@@ -23,14 +23,3 @@ button[aria-pressed="true"] { background: var(--snow); color: var(--night); }
   .run { min-width: 7rem; }
   .effort { width: 6.75rem; margin-left: 2px; }
 }
-
-@media (max-width: 560px), (width <= 1000px) and (height <= 500px) {
-  button { padding-inline: 8px; }
-  .run { flex: 1 0 8.5rem; min-width: 0; }
-  .effort { flex: 1 1 5.5rem; margin-inline: 0; font-size: 0.75rem; }
-}
-
-/* Beside the ice on a small phone, this keeps the buttons to three rows. */
-@container (width < 17rem) {
-  .run { flex-basis: 7.5rem; }
-}
