@@ -23,8 +23,8 @@ main {
   padding: 10px 16px;
 }
 
-/* Upright and column. A finger on the ice draws, and can't scroll. With nothing beside the ice, it's
-   kept short enough that however the page is scrolled, there's a strip above or below it. */
+/* Upright and column. A finger on the ice draws, and can't scroll. With nothing beside the ice,
+   it's kept short enough that however the page is scrolled, there's a strip above or below it. */
 @media (width <= 560px), (560px < width <= 900px) and (height > 500px) {
   main { grid-template-columns: minmax(0, 1fr); padding-inline: 8px; }
 

@@ -18,10 +18,11 @@ pub var cursor: Spot? = none
 var drag: Drag? = none
 
 // Whether the keys have already worked on the cursor's square. If they haven't, a drawing key
-// starts afresh there, which costs a meter more. This settles only that cost, and
-// `Summer.is_line_open` only what Undo takes back. They differ on purpose: a key such as P ends the
-// line but leaves this set, so that the next line carries on from the cursor without paying for its
-// square twice.
+// starts afresh: it begins a line on that square, which costs a meter more.
+//
+// This differs on purpose from `Summer.is_line_open`, which only settles what one Undo takes back.
+// A key such as P ends the line but leaves this set, so the next line carries on from the cursor
+// without paying for its square twice.
 var is_cursor_worked = false
 
 // All that the player can ask of the crew.
